@@ -1,0 +1,1 @@
+// Moves idle ambulances between waiting posts, to close gaps in coverage.
