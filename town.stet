@@ -1,0 +1,63 @@
+// The map: its districts, their expected demand, the travel times between them and the posts.
+
+// A district's position in the list of demands, from 0. A post is named by the district it's in.
+pub type DistrictId = Int
+
+// A length of time, or a reading of the simulator's clock.
+pub type Seconds = u32
+
+// Expected calls, in whatever unit the simulator likes, such as calls in 1,000 hours.
+pub type Demand = u32
+
+// The travel time between two districts that no open road joins.
+export const no_route: u32 = 0xffff_ffff
+
+pub type BadMap =
+  // There has to be one travel time for each ordered pair of districts.
+  | wrong_travel_count
+  // There has to be one demand for each district.
+  | wrong_demand_count
+  | unknown_district(DistrictId)
+
+pub type Town {
+  pub readonly demand: List<Demand>,
+  // The time from district a to district b is at a * size + b.
+  pub readonly travel: List<Seconds>,
+  pub readonly posts: Set<DistrictId>,
+}
+  claim @travel.size == @demand.size * @demand.size
+  claim every post in @posts { 0 <= post < @demand.size }
+
+pub fn Town.new(demand: [Demand], travel: [Seconds], posts: [DistrictId]) -> Town fails BadMap {
+  if demand.size.checked_mul(demand.size) != travel.size { fail :wrong_travel_count }
+  if posts.first_where(post => not 0 <= post < demand.size) is some(post) {
+    fail :unknown_district(post)
+  }
+
+  Town { demand, travel, posts: Set.of(posts) }
+}
+
+pub fn Town.size(self) -> Size { @demand.size }
+
+pub fn Town.has(self, district: DistrictId) -> Bool { 0 <= district < @size() }
+
+pub fn Town.set_demand(edit self, demand: [Demand]) fails BadMap {
+  if demand.size != @demand.size { fail :wrong_demand_count }
+  @demand = demand
+}
+
+pub fn Town.set_travel(edit self, travel: [Seconds]) fails BadMap {
+  if travel.size != @travel.size { fail :wrong_travel_count }
+  @travel = travel
+}
+
+pub fn Town.travel_time(self, from: DistrictId, to: DistrictId) -> Seconds {
+  require @has(from), @has(to)
+
+  @travel[from * @size() + to]
+}
+
+pub fn Town.is_within(self, from: DistrictId, to: DistrictId, limit: Seconds) -> Bool {
+  time = @travel_time(from, to)
+  time != no_route and time <= limit
+}
