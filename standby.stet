@@ -1,1 +1,59 @@
 // Moves idle ambulances between waiting posts, to close gaps in coverage.
+
+part coverage
+
+import ./bad_input { BadInput }
+import ./status { Status }
+import ./town { Demand, DistrictId, Seconds, Town }
+
+// A vehicle's position in the fleet, from 0.
+pub type VehicleId = Int
+
+pub data Settings {
+  // A district is covered by a vehicle that can get there in this time or less.
+  response_time: Seconds,
+}
+
+data Crew { status: Status }
+
+// All that the library knows of one exercise.
+pub type Mover { town: Town, settings: Settings, crews: List<Crew> }
+  claim every crew in @crews { crew.status.unknown_district(@town) is none }
+
+// Begins an exercise. There's a district for each item of `demand`, and a vehicle for each item of
+// `fleet`. With n districts, `travel[a * n + b]` is the time from a to b. `posts` lists the
+// districts that have a waiting post.
+export fn Mover.new(
+  demand: [Demand],
+  travel: [Seconds],
+  posts: [DistrictId],
+  fleet: [Status],
+  settings: Settings,
+) -> Mover fails BadInput {
+  town = Town.new(demand, travel, posts)
+  for status in fleet {
+    if status.unknown_district(town) is some(district) { fail :unknown_district(district) }
+  }
+
+  Mover { town, settings, crews: fleet.map(status => Crew { status }) }
+}
+
+// Replaces the expected demand, as when the evening begins.
+export fn Mover.set_demand(edit self, demand: [Demand]) fails BadInput { @town.set_demand(demand) }
+
+// Replaces the travel times, as when a bridge closes.
+export fn Mover.set_travel(edit self, travel: [Seconds]) fails BadInput { @town.set_travel(travel) }
+
+export fn Mover.set_settings(edit self, settings: Settings) { @settings = settings }
+
+// Records a change in what a vehicle is doing, or in where it is.
+export fn Mover.report(edit self, vehicle: VehicleId, status: Status) fails BadInput {
+  if not @has_vehicle(vehicle) { fail :unknown_vehicle(vehicle) }
+  if status.unknown_district(@town) is some(district) { fail :unknown_district(district) }
+  @crews[vehicle].status = status
+}
+
+// Returns what a vehicle is doing, or none if there's no such vehicle.
+export fn Mover.status(self, vehicle: VehicleId) -> Status? { @crews.get(vehicle)?.status }
+
+fn Mover.has_vehicle(self, vehicle: VehicleId) -> Bool { 0 <= vehicle < @crews.size }

@@ -1,5 +1,7 @@
 // The map: its districts, their expected demand, the travel times between them and the posts.
 
+import ./bad_input { BadInput }
+
 // A district's position in the list of demands, from 0. A post is named by the district it's in.
 pub type DistrictId = Int
 
@@ -12,13 +14,6 @@ pub type Demand = u32
 // The travel time between two districts that no open road joins.
 export const no_route: u32 = 0xffff_ffff
 
-pub type BadMap =
-  // There has to be one travel time for each ordered pair of districts.
-  | wrong_travel_count
-  // There has to be one demand for each district.
-  | wrong_demand_count
-  | unknown_district(DistrictId)
-
 pub type Town {
   pub readonly demand: List<Demand>,
   // The time from district a to district b is at a * size + b.
@@ -28,7 +23,7 @@ pub type Town {
   claim @travel.size == @demand.size * @demand.size
   claim every post in @posts { 0 <= post < @demand.size }
 
-pub fn Town.new(demand: [Demand], travel: [Seconds], posts: [DistrictId]) -> Town fails BadMap {
+pub fn Town.new(demand: [Demand], travel: [Seconds], posts: [DistrictId]) -> Town fails BadInput {
   if demand.size.checked_mul(demand.size) != travel.size { fail :wrong_travel_count }
   if posts.first_where(post => not 0 <= post < demand.size) is some(post) {
     fail :unknown_district(post)
@@ -41,12 +36,12 @@ pub fn Town.size(self) -> Size { @demand.size }
 
 pub fn Town.has(self, district: DistrictId) -> Bool { 0 <= district < @size() }
 
-pub fn Town.set_demand(edit self, demand: [Demand]) fails BadMap {
+pub fn Town.set_demand(edit self, demand: [Demand]) fails BadInput {
   if demand.size != @demand.size { fail :wrong_demand_count }
   @demand = demand
 }
 
-pub fn Town.set_travel(edit self, travel: [Seconds]) fails BadMap {
+pub fn Town.set_travel(edit self, travel: [Seconds]) fails BadInput {
   if travel.size != @travel.size { fail :wrong_travel_count }
   @travel = travel
 }

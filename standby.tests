@@ -1,0 +1,74 @@
+import ./status { Drive, MealBreak, Release }
+import ./town { no_route }
+
+// On the street below, a vehicle covers its own district and the one on each side.
+const usual = Settings { response_time: 100 }
+
+// Districts in a row, 100 seconds apart.
+fn street(demand: [Demand], posts: [DistrictId], fleet: [Status]) -> Mover {
+  size = demand.size
+  travel = List.filled_by(size * size, at => u32((at / size - at % size).abs() * 100))
+  Mover.new(demand, travel, posts, fleet, usual)
+}
+
+fn meal(district: DistrictId, is_protected: Bool, ends_at: Seconds = 1800) -> Status {
+  :on_break(MealBreak { district, is_protected, ends_at })
+}
+
+fn call_until(at: Seconds, district: DistrictId) -> Status { :on_call(Release { district, at }) }
+
+fn driving(district: DistrictId, destination: DistrictId) -> Status {
+  :driving(Drive { district, destination })
+}
+
+test "the uncovered list follows a vehicle's status" {
+  var mover = street([1; 5], [], [:idle(0), :idle(3)])
+  expect mover.uncovered() == []
+  mover.report(1, :on_call(none))
+  expect mover.uncovered() == [2, 3, 4]
+  mover.report(1, :idle(4))
+  expect mover.uncovered() == [2]
+}
+
+test "only an available vehicle covers anything" {
+  busy = each(Status.off_duty, call_until(0, 1), meal(1, true))
+  expect street([1; 3], [], [busy]).uncovered() == [0, 1, 2]
+  expect street([1; 3], [], [meal(1, false)]).uncovered() == []
+}
+
+test "a vehicle on its way covers from where it is now" {
+  expect street([1; 5], [4], [driving(0, 4)]).uncovered() == [2, 3, 4]
+}
+
+test "a district with no demand is still listed" {
+  expect street([0, 0], [], []).uncovered() == [0, 1]
+  expect street([], [], [:off_duty]).uncovered() == []
+}
+
+test "new travel times and settings change what's covered" {
+  var mover = street([1, 1], [], [:idle(0)])
+  mover.set_travel([0, 101, 0, 0])
+  expect mover.uncovered() == [1]
+  mover.set_settings(Settings { ..usual, response_time: no_route })
+  expect mover.uncovered() == []
+  mover.set_travel([0, no_route, 0, 0])
+  expect mover.uncovered() == [1]
+}
+
+test "a status that names a district off the map is refused" {
+  bad = each(-1, 2)
+  status =
+    each(Status.idle(bad), driving(bad, 0), driving(0, bad), meal(bad, true), call_until(9, bad))
+  expect street([1, 1], [], [:off_duty, status]) fails BadInput.unknown_district(bad)
+
+  var mover = street([1, 1], [], [:idle(0)])
+  expect mover.report(0, status) fails :unknown_district(bad)
+  expect mover.status(0) == :idle(0)
+}
+
+test "a vehicle that isn't in the fleet is refused" {
+  bad = each(-1, 1)
+  var mover = street([1, 1], [], [:idle(0)])
+  expect mover.report(bad, :off_duty) fails :unknown_vehicle(bad)
+  expect mover.status(bad) is none
+}

@@ -1,0 +1,42 @@
+// What a vehicle is doing, as the simulator reports it.
+
+import ./town { DistrictId, Seconds, Town }
+
+pub type Status =
+  | off_duty
+  // Waiting in this district, which needn't have a post.
+  | idle(DistrictId)
+  | driving(Drive)
+  | on_break(MealBreak)
+  // With when and where the crew expects to be free, if that's known.
+  | on_call(Release?)
+
+// A vehicle that's free for calls, and is in `district` on its way to `destination`.
+pub data Drive { district: DistrictId, destination: DistrictId }
+
+pub data MealBreak { district: DistrictId, is_protected: Bool, ends_at: Seconds }
+
+pub data Release { district: DistrictId, at: Seconds }
+
+// Returns where an available vehicle is now, or none if it can't take a call.
+pub fn Status.position(self) -> DistrictId? {
+  match self {
+    :idle(district) => district
+    :driving(drive) => drive.district
+    :on_break(meal) => if meal.is_protected { none } else { meal.district }
+    :on_call(_) | :off_duty => none
+  }
+}
+
+// Returns a district that this status names and the town doesn't have.
+pub fn Status.unknown_district(self, town: Town) -> DistrictId? {
+  (first, second) = match self {
+    :idle(district) => (district, district)
+    :driving(drive) => (drive.district, drive.destination)
+    :on_break(meal) => (meal.district, meal.district)
+    :on_call(some(release)) => (release.district, release.district)
+    :on_call(none) | :off_duty => return none
+  }
+
+  if not town.has(first) { first } else if not town.has(second) { second } else { none }
+}
