@@ -1,0 +1,72 @@
+// Tests what crosses between C and the library. The rules themselves are tested in Stet.
+#include <stdio.h>
+#include <stdlib.h>
+
+#include "standby.h"
+
+#define EXPECT(condition) expect(condition, #condition, __LINE__)
+
+static void expect(bool is_true, const char *condition, int line) {
+  if (is_true) return;
+  fprintf(stderr, "line %d failed: %s\n", line, condition);
+  exit(1);
+}
+
+enum { DISTRICTS = 7, OK = standby_NothingOrBadInput_ok };
+
+static const standby_Settings settings = {.response_time = 100};
+static const standby_Status on_call = {.kind = standby_Status_on_call};
+
+static standby_Status idle(int64_t district) {
+  return (standby_Status){.kind = standby_Status_idle, .idle = district};
+}
+
+// Seven districts in a row, 100 seconds apart, with a vehicle at each of the posts 1, 3 and 5. The
+// arrays are gone when this returns, so the library has to have copied them.
+static standby_Mover street(void) {
+  uint32_t demand[DISTRICTS] = {1, 1, 5, 5, 5, 20, 20}, travel[DISTRICTS * DISTRICTS];
+  for (int from = 0; from < DISTRICTS; from++)
+    for (int to = 0; to < DISTRICTS; to++) travel[from * DISTRICTS + to] = 100 * abs(from - to);
+  int64_t posts[] = {1, 3, 5};
+  standby_Status fleet[] = {idle(1), idle(3), idle(5)};
+
+  standby_MoverOrBadInput made = standby_Mover_new(
+      (standby_U32Slice){demand, DISTRICTS}, (standby_U32Slice){travel, DISTRICTS * DISTRICTS},
+      (standby_IntSlice){posts, 3}, (standby_StatusSlice){fleet, 3}, &settings);
+  EXPECT(made.kind == standby_MoverOrBadInput_ok);
+  return made.ok;
+}
+
+static void a_call_leaves_a_gap(void) {
+  standby_Mover mover = street();
+  EXPECT(standby_Mover_report(&mover, 2, &on_call).kind == OK);
+
+  standby_IntList uncovered = standby_Mover_uncovered(&mover);
+  EXPECT(uncovered.size == 2 && uncovered.data[0] == 5 && uncovered.data[1] == 6);
+  standby_drop_IntList(&uncovered);
+  standby_drop_Mover(&mover);
+}
+
+static void bad_numbers_come_back_as_failures(void) {
+  standby_Mover mover = street();
+  standby_NothingOrBadInput result = standby_Mover_report(&mover, INT64_MIN, &on_call);
+  EXPECT(result.kind != OK && result.failed.kind == standby_BadInput_unknown_vehicle);
+
+  standby_Status lost = idle(DISTRICTS);
+  result = standby_Mover_report(&mover, 0, &lost);
+  EXPECT(result.kind != OK && result.failed.kind == standby_BadInput_unknown_district);
+  EXPECT(result.failed.unknown_district == DISTRICTS);
+
+  result = standby_Mover_set_travel(&mover, (standby_U32Slice){NULL, 0});
+  EXPECT(result.kind != OK && result.failed.kind == standby_BadInput_wrong_travel_count);
+
+  standby_StatusOrNone status = standby_Mover_status(&mover, 0);
+  EXPECT(status.is_some && status.value.kind == standby_Status_idle && status.value.idle == 1);
+  standby_drop_Mover(&mover);
+}
+
+int main(void) {
+  a_call_leaves_a_gap();
+  bad_numbers_come_back_as_failures();
+  puts("The C tests passed.");
+}
