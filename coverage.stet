@@ -14,3 +14,32 @@ fn Mover.districts(self) -> List<DistrictId> { List.filled_by(@town.size(), dist
 fn Mover.reaches(self, from: DistrictId?, district: DistrictId) -> Bool {
   from is some(start) and @town.is_within(start, district, @settings.response_time)
 }
+
+// Lists the districts that will still be out of reach once every vehicle is at its base.
+fn Mover.gaps(self) -> List<DistrictId> {
+  @districts().filter(district => not @crews.any(crew => @reaches(crew.status.base(), district)))
+}
+
+// Lists the districts that this vehicle reaches from its base, and that no other does.
+fn Mover.held_only_by(self, vehicle: VehicleId) -> List<DistrictId> {
+  base = @crews[vehicle].status.base()
+  @districts().filter(district => {
+    @reaches(base, district) and not @is_held_without(vehicle, district)
+  })
+}
+
+fn Mover.is_held_without(self, vehicle: VehicleId, district: DistrictId) -> Bool {
+  for other, crew in @crews {
+    if other != vehicle and @reaches(crew.status.base(), district) { return true }
+  }
+
+  false
+}
+
+fn Mover.demand_within_reach(self, post: DistrictId, districts: [DistrictId]) -> Int {
+  districts.sum(district => if @reaches(post, district) { Int(@town.demand[district]) } else { 0 })
+}
+
+fn Mover.demand_out_of_reach(self, post: DistrictId, districts: [DistrictId]) -> Int {
+  districts.sum(district => if @reaches(post, district) { 0 } else { Int(@town.demand[district]) })
+}

@@ -1,6 +1,6 @@
 // Moves idle ambulances between waiting posts, to close gaps in coverage.
 
-part coverage
+part coverage, moves
 
 import ./bad_input { BadInput }
 import ./status { Status }
@@ -12,6 +12,10 @@ pub type VehicleId = Int
 pub data Settings {
   // A district is covered by a vehicle that can get there in this time or less.
   response_time: Seconds,
+  // A move has to gain more covered demand than this.
+  threshold: Demand,
+  // No vehicle is asked to drive for longer than this to a post.
+  max_drive: Seconds,
 }
 
 data Crew { status: Status }

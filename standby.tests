@@ -2,7 +2,7 @@ import ./status { Drive, MealBreak, Release }
 import ./town { no_route }
 
 // On the street below, a vehicle covers its own district and the one on each side.
-const usual = Settings { response_time: 100 }
+const usual = Settings { response_time: 100, threshold: 10, max_drive: 400 }
 
 // Districts in a row, 100 seconds apart.
 fn street(demand: [Demand], posts: [DistrictId], fleet: [Status]) -> Mover {
@@ -71,4 +71,52 @@ test "a vehicle that isn't in the fleet is refused" {
   var mover = street([1, 1], [], [:idle(0)])
   expect mover.report(bad, :off_duty) fails :unknown_vehicle(bad)
   expect mover.status(bad) is none
+}
+
+fn single(vehicle: VehicleId, post: DistrictId, gain: Int) -> Move {
+  Move { lead: Leg { vehicle, post }, gain }
+}
+
+test "a spare vehicle is sent to the gap that a call leaves" {
+  var mover = street([9; 6], [1, 4], [:idle(1), :idle(1), :idle(4)])
+  expect mover.propose() is none
+  mover.report(2, :on_call(none))
+  expect mover.propose() == single(0, 4, 27)
+}
+
+test "a gain has to pass the threshold, and not just meet it" {
+  expect street([0, 0, 0, 10], [3], [:idle(0)]).propose() is none
+  expect street([0, 0, 0, 11], [3], [:idle(0)]).propose() == single(0, 3, 11)
+}
+
+test "what a vehicle leaves behind counts against its move" {
+  expect street([20, 0, 0, 30], [3], [:idle(0)]).propose() is none
+  expect street([19, 0, 0, 30], [3], [:idle(0)]).propose() == single(0, 3, 11)
+}
+
+test "a district that stays within reach is neither gained nor lost" {
+  expect street([0, 500, 0, 30], [2], [:idle(0)]).propose() == single(0, 2, 30)
+}
+
+test "a crew that isn't available stays put, however much is at stake" {
+  busy = each(Status.off_duty, :on_call(none), call_until(0, 0), meal(0, true), meal(0, true, 0))
+  expect street([0, 0, 0, 4_000_000_000], [3], [busy]).propose() is none
+}
+
+test "no drive is longer than the limit" {
+  expect street([0, 0, 0, 0, 0, 50], [4], [:idle(0)]).propose() == single(0, 4, 50)
+  expect street([0, 0, 0, 0, 0, 50], [5], [:idle(0)]).propose() is none
+}
+
+test "no second vehicle is sent where one is already going" {
+  expect street([0, 0, 0, 50], [3], [driving(0, 3), :idle(0)]).propose() is none
+}
+
+test "a vehicle on its way can be diverted, from where it is now" {
+  expect street([0, 0, 0, 0, 0, 0, 50], [0, 6], [driving(2, 0)]).propose() == single(0, 6, 50)
+}
+
+test "the greatest gain wins, and then the shortest drive" {
+  expect street([0, 0, 0, 20, 0, 1], [2, 4], [:idle(0)]).propose() == single(0, 4, 21)
+  expect street([0, 0, 0, 20, 0, 0], [4, 2], [:idle(0), :idle(1)]).propose() == single(1, 2, 20)
 }

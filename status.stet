@@ -28,6 +28,11 @@ pub fn Status.position(self) -> DistrictId? {
   }
 }
 
+// Returns where an available vehicle will be waiting once it has finished any drive.
+pub fn Status.base(self) -> DistrictId? {
+  if self is :driving(drive) { drive.destination } else { @position() }
+}
+
 // Returns a district that this status names and the town doesn't have.
 pub fn Status.unknown_district(self, town: Town) -> DistrictId? {
   (first, second) = match self {

@@ -14,7 +14,7 @@ static void expect(bool is_true, const char *condition, int line) {
 
 enum { DISTRICTS = 7, OK = standby_NothingOrBadInput_ok };
 
-static const standby_Settings settings = {.response_time = 100};
+static const standby_Settings settings = {.response_time = 100, .threshold = 10, .max_drive = 200};
 static const standby_Status on_call = {.kind = standby_Status_on_call};
 
 static standby_Status idle(int64_t district) {

@@ -1,0 +1,77 @@
+// Which moves are allowed, and which of them is best.
+
+part of standby
+
+// One vehicle's drive to a post.
+pub data Leg { vehicle: VehicleId, post: DistrictId }
+
+pub data Move {
+  // The drive to the post that closes the gap.
+  lead: Leg,
+  // The demand in the gaps that the move closes, less the demand that it leaves out of reach.
+  gain: Int,
+}
+
+// The fields are in order of importance, and less is better.
+data Rank { forgone_gain: Int, drive: Int, vehicle: VehicleId, post: DistrictId }
+
+Rank is Ordered
+
+// Returns the best move whose gain passes the threshold, or none if there isn't one. It changes
+// nothing, so accept or refuse the move, and then ask again until there's none.
+export fn Mover.propose(self) -> Move? {
+  gaps = @gaps()
+  held = List.filled_by(@crews.size, vehicle => @held_only_by(vehicle))
+
+  var best: Move? = none
+  for post in @town.posts {
+    closed = @demand_within_reach(post, gaps)
+    if closed <= @settings.threshold { continue }
+
+    for vehicle, districts in held {
+      gain = closed - @demand_out_of_reach(post, districts)
+      if gain <= @settings.threshold { continue }
+
+      lead = Leg { vehicle, post }
+      if @obstacle_to(lead) is none { best = @better(best, Move { lead, gain }) }
+    }
+  }
+
+  best
+}
+
+// Why a move can't be made.
+pub type Obstacle =
+  // It names a vehicle or a post that doesn't exist, or sends a vehicle to where it's already
+  // based.
+  | not_a_move
+  // The crew is on a call, on a protected break or off duty.
+  | unavailable(VehicleId)
+  | too_far(VehicleId)
+
+fn Mover.obstacle_to(self, leg: Leg) -> Obstacle? {
+  if not @has_vehicle(leg.vehicle) or not @town.posts.has(leg.post) { return :not_a_move }
+  status = @crews[leg.vehicle].status
+  from = status.position() else return :unavailable(leg.vehicle)
+  if status.base() == leg.post { return :not_a_move }
+  if not @town.is_within(from, leg.post, @settings.max_drive) { return :too_far(leg.vehicle) }
+  none
+}
+
+fn Mover.better(self, best: Move?, other: Move) -> Move {
+  if best is some(move) and @rank(move) <= @rank(other) { move } else { other }
+}
+
+fn Mover.rank(self, move: Move) -> Rank {
+  Rank {
+    forgone_gain: -move.gain,
+    drive: @drive_time(move.lead),
+    vehicle: move.lead.vehicle,
+    post: move.lead.post,
+  }
+}
+
+fn Mover.drive_time(self, leg: Leg) -> Int {
+  from = @crews[leg.vehicle].status.position() else panic("only an allowed move is ranked")
+  @town.travel_time(from, leg.post)
+}
