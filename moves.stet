@@ -40,6 +40,24 @@ export fn Mover.propose(self) -> Move? {
   best
 }
 
+// Carries out a move, so that its vehicles are driving to their posts. The town may have changed
+// since the move was proposed, so it's judged afresh, whatever its `gain` says. If it no longer
+// passes, nothing changes.
+export fn Mover.accept(edit self, move: Move) fails Obstacle {
+  if @obstacle_to(move.lead) is some(obstacle) { fail obstacle }
+
+  post = move.lead.post
+  closed = @demand_within_reach(post, @gaps())
+  opened = @demand_out_of_reach(post, @held_only_by(move.lead.vehicle))
+  if closed - opened <= @settings.threshold { fail :too_little_gain }
+
+  @send(move.lead)
+}
+
+fn Mover.send(edit self, leg: Leg) {
+  @crews[leg.vehicle].status = :driving(Drive { district: @start_of(leg), destination: leg.post })
+}
+
 // Why a move can't be made.
 pub type Obstacle =
   // It names a vehicle or a post that doesn't exist, or sends a vehicle to where it's already
@@ -48,6 +66,7 @@ pub type Obstacle =
   // The crew is on a call, on a protected break or off duty.
   | unavailable(VehicleId)
   | too_far(VehicleId)
+  | too_little_gain
 
 fn Mover.obstacle_to(self, leg: Leg) -> Obstacle? {
   if not @has_vehicle(leg.vehicle) or not @town.posts.has(leg.post) { return :not_a_move }
@@ -71,7 +90,8 @@ fn Mover.rank(self, move: Move) -> Rank {
   }
 }
 
-fn Mover.drive_time(self, leg: Leg) -> Int {
-  from = @crews[leg.vehicle].status.position() else panic("only an allowed move is ranked")
-  @town.travel_time(from, leg.post)
+fn Mover.drive_time(self, leg: Leg) -> Int { @town.travel_time(@start_of(leg), leg.post) }
+
+fn Mover.start_of(self, leg: Leg) -> DistrictId {
+  @crews[leg.vehicle].status.position() else panic("an allowed leg's vehicle is available")
 }

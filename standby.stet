@@ -3,7 +3,7 @@
 part coverage, moves
 
 import ./bad_input { BadInput }
-import ./status { Status }
+import ./status { Drive, Status }
 import ./town { Demand, DistrictId, Seconds, Town }
 
 // A vehicle's position in the fleet, from 0.

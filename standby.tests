@@ -1,4 +1,4 @@
-import ./status { Drive, MealBreak, Release }
+import ./status { MealBreak, Release }
 import ./town { no_route }
 
 // On the street below, a vehicle covers its own district and the one on each side.
@@ -119,4 +119,48 @@ test "a vehicle on its way can be diverted, from where it is now" {
 test "the greatest gain wins, and then the shortest drive" {
   expect street([0, 0, 0, 20, 0, 1], [2, 4], [:idle(0)]).propose() == single(0, 4, 21)
   expect street([0, 0, 0, 20, 0, 0], [4, 2], [:idle(0), :idle(1)]).propose() == single(1, 2, 20)
+}
+
+fn Mover.accept_all(edit self) -> List<Move> {
+  var moves = List<Move>()
+  while @propose() is some(move) {
+    @accept(move)
+    moves.push(move)
+  }
+
+  moves
+}
+
+test "accepted moves close one gap after another" {
+  var mover = street([30, 0, 0, 0, 0, 0, 50], [0, 6], [:idle(3), :idle(3), :idle(3)])
+  expect mover.accept_all() == [single(0, 6, 50), single(1, 0, 30)]
+  expect [0, 1, 2].map(id => mover.status(id)) == [driving(3, 6), driving(3, 0), :idle(3)]
+
+  // Nobody has got there yet.
+  expect mover.uncovered() == [0, 1, 5, 6]
+}
+
+test "a move can't be accepted once its crew is busy" {
+  var mover = street([0, 0, 0, 50], [3], [:idle(0)])
+  move = mover.propose() else panic("there's a gap")
+  busy = each(Status.on_call(none), meal(0, true), :off_duty)
+  mover.report(0, busy)
+  expect mover.accept(move) fails :unavailable(0)
+  expect mover.status(0) == busy
+}
+
+test "a move can't be accepted once it's no longer worth making" {
+  var mover = street([0, 0, 0, 50], [3], [:idle(0)])
+  move = mover.propose() else panic("there's a gap")
+  mover.set_demand([0, 0, 0, 10])
+  expect mover.accept(move) fails :too_little_gain
+  mover.set_demand([0, 0, 0, 11])
+  mover.accept(move)
+}
+
+test "a move that was never proposed is held to the same rules" {
+  var mover = street([0, 0, 0, 0, 0, 50], [0, 5], [:idle(0)])
+  expect mover.accept(single(0, 5, 50)) fails :too_far(0)
+  (vehicle, post) = each((-1, 5), (1, 5), (0, -1), (0, 6), (0, 4), (0, 0))
+  expect mover.accept(single(vehicle, post, 50)) fails :not_a_move
 }

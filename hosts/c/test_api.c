@@ -47,6 +47,35 @@ static void a_call_leaves_a_gap(void) {
   standby_drop_Mover(&mover);
 }
 
+static void a_move_is_proposed_and_accepted(void) {
+  standby_Mover mover = street();
+  EXPECT(!standby_Mover_propose(&mover).is_some);
+  EXPECT(standby_Mover_report(&mover, 2, &on_call).kind == OK);
+
+  standby_MoveOrNone move = standby_Mover_propose(&mover);
+  EXPECT(move.is_some && move.value.lead.vehicle == 1 && move.value.lead.post == 5);
+  EXPECT(move.value.gain == 35);
+  EXPECT(standby_Mover_accept(&mover, &move.value).kind == standby_NothingOrObstacle_ok);
+
+  standby_Status status = standby_Mover_status(&mover, 1).value;
+  EXPECT(status.kind == standby_Status_driving && status.driving.destination == 5);
+  EXPECT(!standby_Mover_propose(&mover).is_some);
+  standby_drop_Mover(&mover);
+}
+
+static void a_stale_move_is_turned_down(void) {
+  standby_Mover mover = street();
+  EXPECT(standby_Mover_report(&mover, 2, &on_call).kind == OK);
+  standby_MoveOrNone move = standby_Mover_propose(&mover);
+  EXPECT(move.is_some);
+  EXPECT(standby_Mover_report(&mover, 1, &on_call).kind == OK);
+
+  standby_NothingOrObstacle result = standby_Mover_accept(&mover, &move.value);
+  EXPECT(result.kind == standby_NothingOrObstacle_failed);
+  EXPECT(result.failed.kind == standby_Obstacle_unavailable && result.failed.unavailable == 1);
+  standby_drop_Mover(&mover);
+}
+
 static void bad_numbers_come_back_as_failures(void) {
   standby_Mover mover = street();
   standby_NothingOrBadInput result = standby_Mover_report(&mover, INT64_MIN, &on_call);
@@ -67,6 +96,8 @@ static void bad_numbers_come_back_as_failures(void) {
 
 int main(void) {
   a_call_leaves_a_gap();
+  a_move_is_proposed_and_accepted();
+  a_stale_move_is_turned_down();
   bad_numbers_come_back_as_failures();
   puts("The C tests passed.");
 }
