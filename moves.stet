@@ -5,15 +5,33 @@ part of standby
 // One vehicle's drive to a post.
 pub data Leg { vehicle: VehicleId, post: DistrictId }
 
+// One vehicle's drive, or a chain of two that set off together.
 pub data Move {
   // The drive to the post that closes the gap.
   lead: Leg,
+  // In a chain, a second vehicle's drive to the post that the lead gives up.
+  backfill: Leg? = none,
   // The demand in the gaps that the move closes, less the demand that it leaves out of reach.
   gain: Int,
 }
 
+// Returns the leg whose vehicle isn't replaced. A chain covers just what it would if that vehicle
+// drove all the way to the gap.
+fn Move.last_leg(self) -> Leg { @backfill else @lead }
+
+fn Move.legs(self) -> List<Leg> {
+  if @backfill is some(backfill) { [@lead, backfill] } else { [@lead] }
+}
+
 // The fields are in order of importance, and less is better.
-data Rank { forgone_gain: Int, drive: Int, vehicle: VehicleId, post: DistrictId }
+data Rank {
+  forgone_gain: Int,
+  vehicles: Int,
+  drive: Int,
+  lead: VehicleId,
+  post: DistrictId,
+  last: VehicleId,
+}
 
 Rank is Ordered
 
@@ -28,12 +46,37 @@ export fn Mover.propose(self) -> Move? {
     closed = @demand_within_reach(post, gaps)
     if closed <= @settings.threshold { continue }
 
-    for vehicle, districts in held {
+    leads = @vehicles().filter(vehicle => @allows(Leg { vehicle, post }))
+    for donor, districts in held {
       gain = closed - @demand_out_of_reach(post, districts)
       if gain <= @settings.threshold { continue }
 
-      lead = Leg { vehicle, post }
-      if @obstacle_to(lead) is none { best = @better(best, Move { lead, gain }) }
+      if @best_route(donor, post, leads, gain) is some(move) { best = @better(best, move) }
+    }
+  }
+
+  best
+}
+
+// Finds the best way to fill `post` at the expense of the donor's base. `leads` has the vehicles
+// that may drive to that post.
+fn Mover.best_route(
+  self,
+  donor: VehicleId,
+  post: DistrictId,
+  leads: [VehicleId],
+  gain: Int,
+) -> Move? {
+  // A chain would only disturb another crew for the same gain.
+  direct = Leg { vehicle: donor, post }
+  if @allows(direct) { return Move { lead: direct, gain } }
+
+  var best: Move? = none
+  for vehicle in leads {
+    vacated = @crews[vehicle].status.base() else panic("a lead is available")
+    backfill = Leg { vehicle: donor, post: vacated }
+    if @allows(backfill) {
+      best = @better(best, Move { lead: Leg { vehicle, post }, backfill, gain })
     }
   }
 
@@ -45,13 +88,18 @@ export fn Mover.propose(self) -> Move? {
 // passes, nothing changes.
 export fn Mover.accept(edit self, move: Move) fails Obstacle {
   if @obstacle_to(move.lead) is some(obstacle) { fail obstacle }
+  if move.backfill is some(backfill) {
+    if @obstacle_to(backfill) is some(obstacle) { fail obstacle }
+    if @crews[move.lead.vehicle].status.base() != backfill.post { fail :not_a_move }
+  }
 
   post = move.lead.post
   closed = @demand_within_reach(post, @gaps())
-  opened = @demand_out_of_reach(post, @held_only_by(move.lead.vehicle))
+  opened = @demand_out_of_reach(post, @held_only_by(move.last_leg().vehicle))
   if closed - opened <= @settings.threshold { fail :too_little_gain }
 
   @send(move.lead)
+  if move.backfill is some(backfill) { @send(backfill) }
 }
 
 fn Mover.send(edit self, leg: Leg) {
@@ -61,7 +109,7 @@ fn Mover.send(edit self, leg: Leg) {
 // Why a move can't be made.
 pub type Obstacle =
   // It names a vehicle or a post that doesn't exist, or sends a vehicle to where it's already
-  // based.
+  // based, or its backfill isn't to the post that its lead gives up.
   | not_a_move
   // The crew is on a call, on a protected break or off duty.
   | unavailable(VehicleId)
@@ -77,16 +125,21 @@ fn Mover.obstacle_to(self, leg: Leg) -> Obstacle? {
   none
 }
 
+fn Mover.allows(self, leg: Leg) -> Bool { @obstacle_to(leg) is none }
+
 fn Mover.better(self, best: Move?, other: Move) -> Move {
   if best is some(move) and @rank(move) <= @rank(other) { move } else { other }
 }
 
 fn Mover.rank(self, move: Move) -> Rank {
+  legs = move.legs()
   Rank {
     forgone_gain: -move.gain,
-    drive: @drive_time(move.lead),
-    vehicle: move.lead.vehicle,
+    vehicles: legs.size,
+    drive: legs.sum(leg => @drive_time(leg)),
+    lead: move.lead.vehicle,
     post: move.lead.post,
+    last: move.last_leg().vehicle,
   }
 }
 

@@ -60,4 +60,6 @@ export fn Mover.report(edit self, vehicle: VehicleId, status: Status) fails BadI
 // Returns what a vehicle is doing, or none if there's no such vehicle.
 export fn Mover.status(self, vehicle: VehicleId) -> Status? { @crews.get(vehicle)?.status }
 
+fn Mover.vehicles(self) -> List<VehicleId> { List.filled_by(@crews.size, vehicle => vehicle) }
+
 fn Mover.has_vehicle(self, vehicle: VehicleId) -> Bool { 0 <= vehicle < @crews.size }

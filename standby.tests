@@ -164,3 +164,43 @@ test "a move that was never proposed is held to the same rules" {
   (vehicle, post) = each((-1, 5), (1, 5), (0, -1), (0, 6), (0, 4), (0, 0))
   expect mover.accept(single(vehicle, post, 50)) fails :not_a_move
 }
+
+fn chain(lead: (VehicleId, DistrictId), backfill: (VehicleId, DistrictId), gain: Int) -> Move {
+  Move { ..single(lead.0, lead.1, gain), backfill: Leg { vehicle: backfill.0, post: backfill.1 } }
+}
+
+// Post 6 is a gap. Vehicle 1 is needed at post 3, and vehicle 0 is spare, but 600 seconds away.
+fn long_street() -> Mover {
+  street([1, 0, 0, 90, 0, 0, 50], [0, 3, 6], [:idle(0), :idle(3)])
+}
+
+test "two vehicles go a short way each when one would have too far to go" {
+  var mover = long_street()
+  expect mover.accept_all() == [chain((1, 6), (0, 3), 49)]
+  expect mover.status(0) == driving(0, 3) and mover.status(1) == driving(3, 6)
+}
+
+test "a second crew isn't disturbed when one can do the job" {
+  var mover = long_street()
+  mover.set_settings(Settings { ..usual, max_drive: 600 })
+  expect mover.propose() == single(0, 6, 49)
+}
+
+test "a chain only backfills a post" {
+  expect street([1, 0, 0, 90, 0, 0, 50], [0, 6], [:idle(0), :idle(3)]).propose() is none
+}
+
+test "if either crew becomes busy, no part of a chain is carried out" {
+  var mover = long_street()
+  (busy, other, base) = each((0, 1, 3), (1, 0, 0))
+  mover.report(busy, :on_call(none))
+  expect mover.accept(chain((1, 6), (0, 3), 49)) fails Obstacle.unavailable(busy)
+  expect mover.status(other) == :idle(base)
+}
+
+test "a chain's legs have to join up" {
+  var mover = long_street()
+  expect mover.accept(chain((1, 6), each((1, 0), (1, 3)), 49)) fails :not_a_move
+  mover.report(1, :idle(4))
+  expect mover.accept(chain((1, 6), (0, 3), 49)) fails :not_a_move
+}

@@ -47,14 +47,16 @@ static void a_call_leaves_a_gap(void) {
   standby_drop_Mover(&mover);
 }
 
-static void a_move_is_proposed_and_accepted(void) {
+static void a_chain_is_proposed_and_accepted(void) {
   standby_Mover mover = street();
   EXPECT(!standby_Mover_propose(&mover).is_some);
   EXPECT(standby_Mover_report(&mover, 2, &on_call).kind == OK);
 
   standby_MoveOrNone move = standby_Mover_propose(&mover);
   EXPECT(move.is_some && move.value.lead.vehicle == 1 && move.value.lead.post == 5);
-  EXPECT(move.value.gain == 35);
+  EXPECT(move.value.backfill.is_some);
+  EXPECT(move.value.backfill.value.vehicle == 0 && move.value.backfill.value.post == 3);
+  EXPECT(move.value.gain == 38);
   EXPECT(standby_Mover_accept(&mover, &move.value).kind == standby_NothingOrObstacle_ok);
 
   standby_Status status = standby_Mover_status(&mover, 1).value;
@@ -96,7 +98,7 @@ static void bad_numbers_come_back_as_failures(void) {
 
 int main(void) {
   a_call_leaves_a_gap();
-  a_move_is_proposed_and_accepted();
+  a_chain_is_proposed_and_accepted();
   a_stale_move_is_turned_down();
   bad_numbers_come_back_as_failures();
   puts("The C tests passed.");
