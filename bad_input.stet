@@ -6,3 +6,4 @@ pub type BadInput =
   | wrong_demand_count
   | unknown_district(Int)
   | unknown_vehicle(Int)
+  | clock_went_back

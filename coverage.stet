@@ -15,9 +15,21 @@ fn Mover.reaches(self, from: DistrictId?, district: DistrictId) -> Bool {
   from is some(start) and @town.is_within(start, district, @settings.response_time)
 }
 
-// Lists the districts that will still be out of reach once every vehicle is at its base.
+// Lists the districts that will still be out of reach once every vehicle is at its base, and the
+// crews that are about to be free are back.
 fn Mover.gaps(self) -> List<DistrictId> {
-  @districts().filter(district => not @crews.any(crew => @reaches(crew.status.base(), district)))
+  starts = @crews.map(crew => crew.status.base() else @free_soon_at(crew.status))
+  @districts().filter(district => not starts.any(start => @reaches(start, district)))
+}
+
+// An overdue crew doesn't count, or one long call could keep a gap open for as long as it lasted.
+fn Mover.free_soon_at(self, status: Status) -> DistrictId? {
+  release = try status.release()
+  if @now <= release.at and release.at - @now <= @settings.lookahead {
+    release.district
+  } else {
+    none
+  }
 }
 
 // Lists the districts that this vehicle reaches from its base, and that no other does.

@@ -16,12 +16,14 @@ pub data Settings {
   threshold: Demand,
   // No vehicle is asked to drive for longer than this to a post.
   max_drive: Seconds,
+  // No vehicle is moved for a district that a crew will cover by becoming free within this time.
+  lookahead: Seconds,
 }
 
 data Crew { status: Status }
 
 // All that the library knows of one exercise.
-pub type Mover { town: Town, settings: Settings, crews: List<Crew> }
+pub type Mover { town: Town, settings: Settings, crews: List<Crew>, now: Seconds }
   claim every crew in @crews { crew.status.unknown_district(@town) is none }
 
 // Begins an exercise. There's a district for each item of `demand`, and a vehicle for each item of
@@ -33,13 +35,14 @@ export fn Mover.new(
   posts: [DistrictId],
   fleet: [Status],
   settings: Settings,
+  now: Seconds,
 ) -> Mover fails BadInput {
   town = Town.new(demand, travel, posts)
   for status in fleet {
     if status.unknown_district(town) is some(district) { fail :unknown_district(district) }
   }
 
-  Mover { town, settings, crews: fleet.map(status => Crew { status }) }
+  Mover { town, settings, crews: fleet.map(status => Crew { status }), now }
 }
 
 // Replaces the expected demand, as when the evening begins.
@@ -49,6 +52,13 @@ export fn Mover.set_demand(edit self, demand: [Demand]) fails BadInput { @town.s
 export fn Mover.set_travel(edit self, travel: [Seconds]) fails BadInput { @town.set_travel(travel) }
 
 export fn Mover.set_settings(edit self, settings: Settings) { @settings = settings }
+
+// Sets the clock. Call it before reporting what happened at that time. It changes no status, so a
+// call or a break lasts until its end is reported.
+export fn Mover.advance_to(edit self, now: Seconds) fails BadInput {
+  if now < @now { fail :clock_went_back }
+  @now = now
+}
 
 // Records a change in what a vehicle is doing, or in where it is.
 export fn Mover.report(edit self, vehicle: VehicleId, status: Status) fails BadInput {

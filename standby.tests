@@ -2,13 +2,13 @@ import ./status { MealBreak, Release }
 import ./town { no_route }
 
 // On the street below, a vehicle covers its own district and the one on each side.
-const usual = Settings { response_time: 100, threshold: 10, max_drive: 400 }
+const usual = Settings { response_time: 100, threshold: 10, max_drive: 400, lookahead: 300 }
 
 // Districts in a row, 100 seconds apart.
 fn street(demand: [Demand], posts: [DistrictId], fleet: [Status]) -> Mover {
   size = demand.size
   travel = List.filled_by(size * size, at => u32((at / size - at % size).abs() * 100))
-  Mover.new(demand, travel, posts, fleet, usual)
+  Mover.new(demand, travel, posts, fleet, usual, 0)
 }
 
 fn meal(district: DistrictId, is_protected: Bool, ends_at: Seconds = 1800) -> Status {
@@ -203,4 +203,29 @@ test "a chain's legs have to join up" {
   expect mover.accept(chain((1, 6), each((1, 0), (1, 3)), 49)) fails :not_a_move
   mover.report(1, :idle(4))
   expect mover.accept(chain((1, 6), (0, 3), 49)) fails :not_a_move
+}
+
+test "a gap is left to a crew that's about to be free, until that crew is overdue" {
+  var mover = street([0, 0, 0, 50], [3], [:idle(0), each(call_until(1000, 3), meal(3, true, 1000))])
+  for (now, is_waiting) in [(699, false), (700, true), (1000, true), (1001, false)] {
+    mover.advance_to(u32(now))
+    expect mover.propose() == if is_waiting { none } else { single(0, 3, 50) }
+    expect mover.uncovered() == [2, 3]
+  }
+}
+
+test "a move earns only what the returning crew won't cover" {
+  mover = street([0, 0, 0, 20, 0, 50], [4], [:idle(0), call_until(60, 5)])
+  expect mover.propose() == single(0, 4, 20)
+}
+
+test "a district isn't abandoned on the promise of a crew that's still busy" {
+  expect street([90, 0, 0, 50], [3], [:idle(0), call_until(60, 0)]).propose() is none
+}
+
+test "the clock can't go back, and works to the end of its range" {
+  var mover = street([0, 0, 0, 50], [3], [:idle(0), call_until(u32.max_value(), 3)])
+  mover.advance_to(u32.max_value() - 1)
+  expect mover.advance_to(0) fails :clock_went_back
+  expect mover.propose() is none
 }

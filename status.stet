@@ -33,6 +33,15 @@ pub fn Status.base(self) -> DistrictId? {
   if self is :driving(drive) { drive.destination } else { @position() }
 }
 
+// Returns when and where a busy crew expects to be free, if that's known.
+pub fn Status.release(self) -> Release? {
+  match self {
+    :on_call(release) => release
+    :on_break(meal) if meal.is_protected => Release { district: meal.district, at: meal.ends_at }
+    :on_break(_) | :idle(_) | :driving(_) | :off_duty => none
+  }
+}
+
 // Returns a district that this status names and the town doesn't have.
 pub fn Status.unknown_district(self, town: Town) -> DistrictId? {
   (first, second) = match self {

@@ -32,7 +32,7 @@ static standby_Mover street(void) {
 
   standby_MoverOrBadInput made = standby_Mover_new(
       (standby_U32Slice){demand, DISTRICTS}, (standby_U32Slice){travel, DISTRICTS * DISTRICTS},
-      (standby_IntSlice){posts, 3}, (standby_StatusSlice){fleet, 3}, &settings);
+      (standby_IntSlice){posts, 3}, (standby_StatusSlice){fleet, 3}, &settings, 0);
   EXPECT(made.kind == standby_MoverOrBadInput_ok);
   return made.ok;
 }
@@ -90,6 +90,10 @@ static void bad_numbers_come_back_as_failures(void) {
 
   result = standby_Mover_set_travel(&mover, (standby_U32Slice){NULL, 0});
   EXPECT(result.kind != OK && result.failed.kind == standby_BadInput_wrong_travel_count);
+
+  EXPECT(standby_Mover_advance_to(&mover, UINT32_MAX).kind == OK);
+  result = standby_Mover_advance_to(&mover, 0);
+  EXPECT(result.kind != OK && result.failed.kind == standby_BadInput_clock_went_back);
 
   standby_StatusOrNone status = standby_Mover_status(&mover, 0);
   EXPECT(status.is_some && status.value.kind == standby_Status_idle && status.value.idle == 1);
