@@ -25,9 +25,11 @@ fn Move.legs(self) -> List<Leg> {
 
 // The fields are in order of importance, and less is better.
 data Rank {
+  spared_crews: Int,
   forgone_gain: Int,
   vehicles: Int,
   drive: Int,
+  workload: Int,
   lead: VehicleId,
   post: DistrictId,
   last: VehicleId,
@@ -134,9 +136,11 @@ fn Mover.better(self, best: Move?, other: Move) -> Move {
 fn Mover.rank(self, move: Move) -> Rank {
   legs = move.legs()
   Rank {
+    spared_crews: legs.count(leg => @crews[leg.vehicle].is_spared(@settings.tired_after)),
     forgone_gain: -move.gain,
     vehicles: legs.size,
     drive: legs.sum(leg => @drive_time(leg)),
+    workload: legs.sum(leg => Int(@crews[leg.vehicle].workload)),
     lead: move.lead.vehicle,
     post: move.lead.post,
     last: move.last_leg().vehicle,

@@ -3,6 +3,7 @@
 part coverage, moves
 
 import ./bad_input { BadInput }
+import ./crew { Crew }
 import ./status { Drive, Status }
 import ./town { Demand, DistrictId, Seconds, Town }
 
@@ -18,13 +19,15 @@ pub data Settings {
   max_drive: Seconds,
   // No vehicle is moved for a district that a crew will cover by becoming free within this time.
   lookahead: Seconds,
+  // A crew whose workload is more than this is tired, and is moved only as a last resort.
+  tired_after: Seconds,
 }
-
-data Crew { status: Status }
 
 // All that the library knows of one exercise.
 pub type Mover { town: Town, settings: Settings, crews: List<Crew>, now: Seconds }
   claim every crew in @crews { crew.status.unknown_district(@town) is none }
+  // So a workload can't overflow before the clock does.
+  claim every crew in @crews { crew.workload <= @now }
 
 // Begins an exercise. There's a district for each item of `demand`, and a vehicle for each item of
 // `fleet`. With n districts, `travel[a * n + b]` is the time from a to b. `posts` lists the
@@ -57,6 +60,8 @@ export fn Mover.set_settings(edit self, settings: Settings) { @settings = settin
 // call or a break lasts until its end is reported.
 export fn Mover.advance_to(edit self, now: Seconds) fails BadInput {
   if now < @now { fail :clock_went_back }
+  elapsed = now - @now
+  for edit crew in @crews { crew.workload = crew.workload_after(elapsed) }
   @now = now
 }
 
@@ -64,11 +69,18 @@ export fn Mover.advance_to(edit self, now: Seconds) fails BadInput {
 export fn Mover.report(edit self, vehicle: VehicleId, status: Status) fails BadInput {
   if not @has_vehicle(vehicle) { fail :unknown_vehicle(vehicle) }
   if status.unknown_district(@town) is some(district) { fail :unknown_district(district) }
-  @crews[vehicle].status = status
+
+  // Whoever takes over a vehicle that's been off duty starts fresh.
+  workload = if status is :off_duty { 0 } else { @crews[vehicle].workload }
+  @crews[vehicle] = Crew { status, workload }
 }
 
 // Returns what a vehicle is doing, or none if there's no such vehicle.
 export fn Mover.status(self, vehicle: VehicleId) -> Status? { @crews.get(vehicle)?.status }
+
+// Returns the time that a crew has spent on calls and driving in this shift, less what its breaks
+// have made up, or none if there's no such vehicle.
+export fn Mover.workload(self, vehicle: VehicleId) -> Seconds? { @crews.get(vehicle)?.workload }
 
 fn Mover.vehicles(self) -> List<VehicleId> { List.filled_by(@crews.size, vehicle => vehicle) }
 

@@ -2,7 +2,13 @@ import ./status { MealBreak, Release }
 import ./town { no_route }
 
 // On the street below, a vehicle covers its own district and the one on each side.
-const usual = Settings { response_time: 100, threshold: 10, max_drive: 400, lookahead: 300 }
+const usual = Settings {
+  response_time: 100,
+  threshold: 10,
+  max_drive: 400,
+  lookahead: 300,
+  tired_after: 3600,
+}
 
 // Districts in a row, 100 seconds apart.
 fn street(demand: [Demand], posts: [DistrictId], fleet: [Status]) -> Mover {
@@ -228,4 +234,64 @@ test "the clock can't go back, and works to the end of its range" {
   mover.advance_to(u32.max_value() - 1)
   expect mover.advance_to(0) fails :clock_went_back
   expect mover.propose() is none
+}
+
+// Keeps a crew on a call for this long, and then puts it back.
+fn Mover.work(edit self, vehicle: VehicleId, time: Seconds) {
+  before = @crews[vehicle].status
+  @report(vehicle, :on_call(none))
+  @advance_to(@now + time)
+  @report(vehicle, before)
+}
+
+test "calls and driving add to a workload, breaks pay it back, and a new shift clears it" {
+  var mover = street([1], [0], [:idle(0)])
+  shift: List<(Status, Seconds, Seconds)> = [
+    (:on_call(none), 900, 900),
+    (:idle(0), 500, 900),
+    (driving(0, 0), 100, 1000),
+    (meal(0, false), 300, 700),
+    (meal(0, true), 1800, 0),
+    (:on_call(none), 60, 60),
+    (:off_duty, 0, 0),
+  ]
+
+  for (status, time, workload) in shift {
+    mover.report(0, status)
+    mover.advance_to(mover.now + time)
+    expect mover.workload(0) == workload
+  }
+}
+
+test "a rested crew goes in place of a tired one that's nearer" {
+  var mover = street([0, 0, 0, 0, 50], [4], [:idle(0), :idle(2)])
+  mover.work(1, 3600)
+  expect mover.propose() == single(1, 4, 50)
+  mover.work(1, 1)
+  expect mover.propose() == single(0, 4, 50)
+}
+
+test "two rested crews go in place of a tired one" {
+  var mover = street([1, 0, 0, 90, 0, 0, 0, 50], [3, 7], [:idle(0), :idle(3), :idle(5)])
+  mover.work(2, 4000)
+  expect mover.propose() == chain((1, 7), (0, 3), 49)
+}
+
+test "a tired crew goes if nobody else can" {
+  var mover = street([0, 0, 0, 50], [3], [:idle(0)])
+  mover.work(0, 4000)
+  expect mover.propose() == single(0, 3, 50)
+}
+
+test "an unprotected meal is interrupted only if nobody else can go" {
+  var mover = street([0, 0, 0, 0, 50], [4], [:idle(0), meal(2, false)])
+  expect mover.propose() == single(0, 4, 50)
+  mover.report(0, :off_duty)
+  expect mover.propose() == single(1, 4, 50)
+}
+
+test "of two crews at one post, the fresher goes" {
+  var mover = street([0, 0, 0, 50], [3], [:idle(0), :idle(0)])
+  mover.work(0, 1)
+  expect mover.propose() == single(1, 3, 50)
 }
