@@ -6,4 +6,5 @@ pub type BadInput =
   | wrong_demand_count
   | unknown_district(Int)
   | unknown_vehicle(Int)
+  | unknown_post(Int)
   | clock_went_back

@@ -116,6 +116,7 @@ pub type Obstacle =
   // The crew is on a call, on a protected break or off duty.
   | unavailable(VehicleId)
   | too_far(VehicleId)
+  | refused(Leg)
   | too_little_gain
 
 fn Mover.obstacle_to(self, leg: Leg) -> Obstacle? {
@@ -124,6 +125,7 @@ fn Mover.obstacle_to(self, leg: Leg) -> Obstacle? {
   from = status.position() else return :unavailable(leg.vehicle)
   if status.base() == leg.post { return :not_a_move }
   if not @town.is_within(from, leg.post, @settings.max_drive) { return :too_far(leg.vehicle) }
+  if @is_refused(leg) { return :refused(leg) }
   none
 }
 

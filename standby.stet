@@ -1,6 +1,6 @@
 // Moves idle ambulances between waiting posts, to close gaps in coverage.
 
-part coverage, moves
+part coverage, moves, refusals
 
 import ./bad_input { BadInput }
 import ./crew { Crew }
@@ -21,10 +21,19 @@ pub data Settings {
   lookahead: Seconds,
   // A crew whose workload is more than this is tired, and is moved only as a last resort.
   tired_after: Seconds,
+  // How long a dispatcher's refusal lasts.
+  refusal_time: Seconds,
 }
 
 // All that the library knows of one exercise.
-pub type Mover { town: Town, settings: Settings, crews: List<Crew>, now: Seconds }
+pub type Mover {
+  town: Town,
+  settings: Settings,
+  crews: List<Crew>,
+  now: Seconds,
+  // The last second of each refusal, which may be past the end of the clock's range.
+  refused_until: Map<Refusal, Int> = Map(),
+}
   claim every crew in @crews { crew.status.unknown_district(@town) is none }
   // So a workload can't overflow before the clock does.
   claim every crew in @crews { crew.workload <= @now }
@@ -67,7 +76,7 @@ export fn Mover.advance_to(edit self, now: Seconds) fails BadInput {
 
 // Records a change in what a vehicle is doing, or in where it is.
 export fn Mover.report(edit self, vehicle: VehicleId, status: Status) fails BadInput {
-  if not @has_vehicle(vehicle) { fail :unknown_vehicle(vehicle) }
+  @check_vehicle(vehicle)
   if status.unknown_district(@town) is some(district) { fail :unknown_district(district) }
 
   // Whoever takes over a vehicle that's been off duty starts fresh.
@@ -85,3 +94,7 @@ export fn Mover.workload(self, vehicle: VehicleId) -> Seconds? { @crews.get(vehi
 fn Mover.vehicles(self) -> List<VehicleId> { List.filled_by(@crews.size, vehicle => vehicle) }
 
 fn Mover.has_vehicle(self, vehicle: VehicleId) -> Bool { 0 <= vehicle < @crews.size }
+
+fn Mover.check_vehicle(self, vehicle: VehicleId) fails BadInput {
+  if not @has_vehicle(vehicle) { fail :unknown_vehicle(vehicle) }
+}

@@ -78,6 +78,18 @@ static void a_stale_move_is_turned_down(void) {
   standby_drop_Mover(&mover);
 }
 
+static void a_refusal_brings_another_proposal(void) {
+  standby_Mover mover = street();
+  EXPECT(standby_Mover_report(&mover, 2, &on_call).kind == OK);
+  standby_Refusal refusal = {.kind = standby_Refusal_vehicle, .vehicle = 0};
+  EXPECT(standby_Mover_refuse(&mover, &refusal).kind == OK);
+
+  standby_MoveOrNone move = standby_Mover_propose(&mover);
+  EXPECT(move.is_some && move.value.lead.vehicle == 1 && !move.value.backfill.is_some);
+  EXPECT(move.value.gain == 35);
+  standby_drop_Mover(&mover);
+}
+
 static void bad_numbers_come_back_as_failures(void) {
   standby_Mover mover = street();
   standby_NothingOrBadInput result = standby_Mover_report(&mover, INT64_MIN, &on_call);
@@ -104,6 +116,7 @@ int main(void) {
   a_call_leaves_a_gap();
   a_chain_is_proposed_and_accepted();
   a_stale_move_is_turned_down();
+  a_refusal_brings_another_proposal();
   bad_numbers_come_back_as_failures();
   puts("The C tests passed.");
 }
