@@ -22,7 +22,9 @@ export fn Mover.refuse(edit self, refusal: Refusal) fails BadInput {
     :post(post) => @check_post(post)
   }
 
-  @refused_until[refusal] = Int(@now) + @settings.refusal_time
+  // An earlier one may last longer, if the setting has been lowered since.
+  until = Int(@now) + @settings.refusal_time
+  @refused_until[refusal] = max(until, @refused_until.get(refusal) else until)
 }
 
 fn Mover.is_refused(self, leg: Leg) -> Bool {

@@ -330,6 +330,15 @@ test "refusing again starts the time again" {
   expect mover.propose() is none
 }
 
+test "refusing again never cuts a refusal short" {
+  var mover = street([0, 0, 0, 50], [3], [:idle(0)])
+  mover.refuse(:post(3))
+  mover.set_settings(Settings { ..usual, refusal_time: 10 })
+  mover.refuse(:post(3))
+  mover.advance_to(600)
+  expect mover.propose() is none
+}
+
 test "a refusal applies to a chain's backfill too" {
   var mover = long_street()
   mover.refuse(each(Refusal.leg(Leg { vehicle: 0, post: 3 }), :vehicle(0), :post(3)))

@@ -1,0 +1,256 @@
+// A slow, plain version of the rules, and random exercises that compare the library with it. It
+// tries every move, and judges each by comparing the whole town before and after.
+
+import random
+import /standby { Leg, Move, Mover, Refusal, Settings }
+import /status { Drive, MealBreak, Release, Status }
+import /town { no_route }
+
+data Model {
+  demand: List<u32>,
+  travel: List<u32>,
+  posts: List<Int>,
+  fleet: List<Status>,
+  workloads: List<Int>,
+  settings: Settings,
+  now: Int = 0,
+  // Each refusal, with its last second.
+  refusals: List<(Refusal, Int)> = [],
+}
+
+fn indexes(size: Size) -> List<Int> { List.filled_by(size, at => at) }
+
+// Where an available vehicle is, and where it will end up.
+fn whereabouts(status: Status) -> (Int, Int)? {
+  match status {
+    :idle(district) | :on_break(MealBreak { district, is_protected: false, .. }) =>
+      (district, district)
+    :driving(Drive { district, destination }) => (district, destination)
+    else => none
+  }
+}
+
+fn Model.time(self, from: Int, to: Int) -> Int {
+  time = @travel[from * @demand.size + to]
+  if time == no_route { 1 << 40 } else { time }
+}
+
+fn Model.covers(self, starts: [Int], district: Int) -> Bool {
+  starts.any(start => @time(start, district) <= @settings.response_time)
+}
+
+fn Model.uncovered(self) -> List<Int> {
+  starts = @fleet.filter_map(status => whereabouts(status)?.0)
+  indexes(@demand.size).filter(district => not @covers(starts, district))
+}
+
+fn Model.returning(self) -> List<Int> {
+  @fleet.filter_map(status => match status {
+    :on_call(some(Release { district, at }))
+        | :on_break(MealBreak { district, is_protected: true, ends_at: at })
+      if 0 <= Int(at) - @now <= @settings.lookahead => some(district)
+    else => none
+  })
+}
+
+fn Model.start(self, leg: Leg) -> Int { whereabouts(@fleet[leg.vehicle])?.0 else panic("busy") }
+
+fn Model.fleet_after(self, legs: [Leg]) -> List<Status> {
+  var fleet = @fleet
+  for leg in legs {
+    fleet[leg.vehicle] = :driving(Drive { district: @start(leg), destination: leg.post })
+  }
+
+  fleet
+}
+
+fn Model.gain(self, legs: [Leg]) -> Int {
+  before = @fleet.filter_map(status => whereabouts(status)?.1)
+  after = @fleet_after(legs).filter_map(status => whereabouts(status)?.1)
+  var gain = 0
+  for district, demand in @demand {
+    if @covers(before, district) and not @covers(after, district) { gain -= demand }
+    if @covers(after, district) and not @covers(before + @returning(), district) { gain += demand }
+  }
+
+  gain
+}
+
+fn Model.may_drive(self, leg: Leg) -> Bool {
+  (from, base) = whereabouts(@fleet[leg.vehicle]) else return false
+  is_refused = @refusals.any(
+    ((refusal, until)) => @now <= until and match refusal {
+      :leg(refused) => refused == leg
+      :vehicle(vehicle) => vehicle == leg.vehicle
+      :post(post) => post == leg.post
+    }
+  )
+
+  base != leg.post and @time(from, leg.post) <= @settings.max_drive and not is_refused
+}
+
+fn Model.is_worthwhile(self, legs: [Leg]) -> Bool {
+  if legs is [lead, backfill] and whereabouts(@fleet[lead.vehicle])?.1 != backfill.post {
+    return false
+  }
+
+  legs.all(leg => @may_drive(leg)) and @gain(legs) > @settings.threshold
+}
+
+fn Model.every_move(self) -> List<List<Leg>> {
+  legs = indexes(@fleet.size).flat_map(vehicle => @posts.map(post => Leg { vehicle, post }))
+  var moves = List<List<Leg>>()
+  for lead in legs {
+    moves.push([lead])
+    for backfill in legs { moves.push([lead, backfill]) }
+  }
+
+  moves
+}
+
+fn Model.best_move(self) -> List<Leg>? {
+  @every_move()
+    .filter(legs => @is_worthwhile(legs))
+    .min_by(
+      legs => (
+        legs.count(leg => {
+          @workloads[leg.vehicle] > @settings.tired_after or @fleet[leg.vehicle] is :on_break(_)
+        }),
+        -@gain(legs),
+        legs.size,
+        legs.sum(leg => @time(@start(leg), leg.post)),
+        legs.sum(leg => @workloads[leg.vehicle]),
+        (legs[0].vehicle, legs[0].post, legs[legs.size - 1].vehicle),
+      )
+    )
+}
+
+fn Model.tick(edit self) {
+  @now += 1
+  for vehicle in 0..@fleet.size {
+    if @fleet[vehicle] is :on_call(_) | :driving(_) { @workloads[vehicle] += 1 }
+    if @fleet[vehicle] is :on_break(_) and @workloads[vehicle] > 0 { @workloads[vehicle] -= 1 }
+  }
+}
+
+fn as_move(legs: [Leg], gain: Int) -> Move { Move { lead: legs[0], backfill: legs.get(1), gain } }
+
+// The numbers are small, so that ties and exact limits come up all the time.
+fn small_numbers(edit rng: random.Rng, count: Size, limit: Int) -> List<u32> {
+  List.filled_by(count, _ => u32(rng.below(limit)))
+}
+
+fn random_travel(edit rng: random.Rng, size: Size) -> List<u32> {
+  small_numbers(edit rng, size * size, 9).map(time => if time == 8 { no_route } else { time })
+}
+
+fn random_settings(edit rng: random.Rng) -> Settings {
+  Settings {
+    response_time: u32(rng.below(4)),
+    threshold: u32(rng.below(4)),
+    max_drive: u32(rng.below(8)),
+    lookahead: u32(rng.below(4)),
+    tired_after: u32(rng.below(4)),
+    refusal_time: u32(rng.below(5)),
+  }
+}
+
+fn random_status(edit rng: random.Rng, size: Size, now: Int) -> Status {
+  district = rng.below(size)
+  at = u32(max(0, now + rng.between(-1, 5)))
+  match rng.below(10) {
+    0 => :off_duty
+    1 => :on_call(none)
+    2 => :on_call(Release { district, at })
+    3 | 4 => :on_break(MealBreak { district, is_protected: rng.chance(0.5), ends_at: at })
+    5 => :driving(Drive { district, destination: rng.below(size) })
+    else => :idle(district)
+  }
+}
+
+fn random_model(edit rng: random.Rng) -> Model {
+  size = 1 + rng.below(9)
+  vehicles = 1 + rng.below(6)
+  Model {
+    demand: small_numbers(edit rng, size, 6),
+    travel: random_travel(edit rng, size),
+    // These are out of order, and may repeat.
+    posts: List.filled_by(1 + rng.below(2 * size), _ => rng.below(size)),
+    fleet: List.filled_by(vehicles, _ => random_status(edit rng, size, 0)),
+    workloads: List.filled(vehicles, 0),
+    settings: random_settings(edit rng),
+  }
+}
+
+// Does one random thing to both. `proposal` is the best move, if there is one.
+fn take_step(edit rng: random.Rng, edit model: Model, edit mover: Mover, proposal: List<Leg>?) {
+  size = model.demand.size
+  any_move = rng.choice(model.every_move()) else panic("there's a vehicle and a post")
+  legs = if rng.chance(0.5) { proposal else any_move } else { any_move }
+  match rng.below(10) {
+    0 | 1 => {
+      was_accepted = {
+        mover.accept(as_move(legs, 0))
+        true
+      } catch _ {
+        false
+      }
+
+      expect was_accepted == model.is_worthwhile(legs)
+      if was_accepted { model.fleet = model.fleet_after(legs) }
+    }
+    2 => {
+      leg = legs[rng.below(legs.size)]
+      refusal = [Refusal.leg(leg), :vehicle(leg.vehicle), :post(leg.post)][rng.below(3)]
+      mover.refuse(refusal)
+      model.refusals.push((refusal, model.now + model.settings.refusal_time))
+    }
+    3 | 4 => {
+      for _ in 0..rng.below(4) { model.tick() }
+      mover.advance_to(u32(model.now))
+    }
+    5 => {
+      model.demand = small_numbers(edit rng, size, 6)
+      model.travel = random_travel(edit rng, size)
+      model.settings = random_settings(edit rng)
+      mover.set_demand(model.demand)
+      mover.set_travel(model.travel)
+      mover.set_settings(model.settings)
+    }
+    else => {
+      vehicle = rng.below(model.fleet.size)
+      status = random_status(edit rng, size, model.now)
+      mover.report(vehicle, status)
+      model.fleet[vehicle] = status
+      if status is :off_duty { model.workloads[vehicle] = 0 }
+    }
+  }
+}
+
+// Returns the proposals that came up.
+fn compare_exercise(seed: Int) -> List<Move> {
+  var rng = random.new(seed), model = random_model(edit rng), proposals = List<Move>()
+  var mover = Mover.new(model.demand, model.travel, model.posts, model.fleet, model.settings, 0)
+  for _ in 0..40 {
+    for vehicle, status in model.fleet {
+      expect mover.status(vehicle) == status
+      expect mover.workload(vehicle) == u32(model.workloads[vehicle])
+    }
+
+    best = model.best_move()
+    expect mover.uncovered() == model.uncovered()
+    expect mover.propose() == best.map(legs => as_move(legs, model.gain(legs)))
+    if mover.propose() is some(move) { proposals.push(move) }
+    take_step(edit rng, edit model, edit mover, best)
+  }
+
+  proposals
+}
+
+test "the library agrees with the model in any exercise" (seed: Int) { _ = compare_exercise(seed) }
+
+test "it agrees in a fixed set of exercises, which has plenty of single moves and chains" {
+  proposals = indexes(600).flat_map(seed => compare_exercise(seed))
+  expect proposals.count(move => move.backfill is none) > 1000
+  expect proposals.count(move => move.backfill is not none) > 100
+}
