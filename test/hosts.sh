@@ -10,3 +10,6 @@ compile() {
 
 compile test_api
 dist/test_api
+
+compile demo
+dist/demo
