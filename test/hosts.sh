@@ -13,3 +13,6 @@ dist/test_api
 
 compile demo
 dist/demo
+
+compile test_scale
+dist/test_scale

@@ -1,0 +1,79 @@
+// Times the library on a city far larger than a training map, from a full fleet to an empty one.
+#include <stdio.h>
+#include <stdlib.h>
+#include <time.h>
+
+#include "standby.h"
+
+enum { SIDE = 70, DISTRICTS = SIDE * SIDE, POSTS = 200, VEHICLES = 400 };
+
+// This is many times what a call takes, so only a change in how the work grows would pass it.
+static const double limit_ms = 2000;
+
+static void expect(bool is_true, const char *what) {
+  if (is_true) return;
+  fprintf(stderr, "failed: %s\n", what);
+  exit(1);
+}
+
+static double cpu_ms(void) { return 1000.0 * clock() / CLOCKS_PER_SEC; }
+
+static standby_Mover city(uint32_t max_drive) {
+  static uint32_t demand[DISTRICTS], travel[DISTRICTS * DISTRICTS];
+  for (int a = 0; a < DISTRICTS; a++) {
+    demand[a] = UINT32_MAX - a;
+    for (int b = 0; b < DISTRICTS; b++)
+      travel[a * DISTRICTS + b] = 60 * (abs(a % SIDE - b % SIDE) + abs(a / SIDE - b / SIDE));
+  }
+
+  int64_t posts[POSTS];
+  standby_Status fleet[VEHICLES];
+  for (int post = 0; post < POSTS; post++) posts[post] = post * DISTRICTS / POSTS + post * 7 % 24;
+  for (int vehicle = 0; vehicle < VEHICLES; vehicle++)
+    fleet[vehicle] =
+        (standby_Status){.kind = standby_Status_idle, .idle = posts[vehicle * POSTS / VEHICLES]};
+
+  standby_Settings settings = {.response_time = 480, .max_drive = max_drive};
+  standby_MoverOrBadInput made = standby_Mover_new(
+      (standby_U32Slice){demand, DISTRICTS}, (standby_U32Slice){travel, DISTRICTS * DISTRICTS},
+      (standby_IntSlice){posts, POSTS}, (standby_StatusSlice){fleet, VEHICLES}, &settings, 0);
+  expect(made.kind == standby_MoverOrBadInput_ok, "the city is accepted");
+  return made.ok;
+}
+
+// Calls the vehicles away from the north, a quarter at a time, and takes every move proposed.
+static void drain(uint32_t max_drive) {
+  standby_Mover mover = city(max_drive);
+  standby_Status on_call = {.kind = standby_Status_on_call};
+  double slowest = 0;
+  int moves = 0;
+  for (int vehicle = 0; vehicle < VEHICLES; vehicle++) {
+    standby_Mover_report(&mover, vehicle, &on_call);
+    if ((vehicle + 1) % (VEHICLES / 4) != 0) continue;
+
+    for (;; moves++) {
+      double start = cpu_ms();
+      standby_MoveOrNone move = standby_Mover_propose(&mover);
+      double took = cpu_ms() - start;
+      if (took > slowest) slowest = took;
+      if (!move.is_some) break;
+      standby_NothingOrObstacle result = standby_Mover_accept(&mover, &move.value);
+      expect(result.kind == standby_NothingOrObstacle_ok, "a fresh proposal is accepted");
+    }
+  }
+
+  standby_IntList uncovered = standby_Mover_uncovered(&mover);
+  expect(uncovered.size == DISTRICTS, "nothing is covered at the end");
+  standby_drop_IntList(&uncovered);
+  standby_drop_Mover(&mover);
+
+  printf("Drives of up to %u s: %d moves, and the slowest proposal took %.1f ms.\n", max_drive,
+         moves, slowest);
+  expect(moves > 0 && slowest < limit_ms, "moves are found in good time");
+}
+
+int main(void) {
+  drain(600);
+  drain(2400);
+  drain(UINT32_MAX);
+}
