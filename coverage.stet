@@ -12,12 +12,16 @@ export fn Mover.uncovered(self) -> List<DistrictId> {
 fn Mover.districts(self) -> List<DistrictId> { List.filled_by(@town.size(), district => district) }
 
 fn Mover.reaches(self, from: DistrictId?, district: DistrictId) -> Bool {
+  proved require @town.has(district), if from is some(start) { @town.has(start) }
+
   from is some(start) and @town.is_within(start, district, @settings.response_time)
 }
 
 // Lists the districts that will still be out of reach once every vehicle is at its base, and the
 // crews that are about to be free are back.
 fn Mover.gaps(self) -> List<DistrictId> {
+  claim @is_on_map(result)
+
   starts = @crews.map(crew => crew.status.base() else @free_soon_at(crew.status))
   @districts().filter(district => not starts.any(start => @reaches(start, district)))
 }
@@ -34,6 +38,9 @@ fn Mover.free_soon_at(self, status: Status) -> DistrictId? {
 
 // Lists the districts that this vehicle reaches from its base, and that no other does.
 fn Mover.held_only_by(self, vehicle: VehicleId) -> List<DistrictId> {
+  proved require @has_vehicle(vehicle)
+  claim @is_on_map(result)
+
   base = @crews[vehicle].status.base()
   @districts().filter(district => {
     @reaches(base, district) and not @is_held_without(vehicle, district)
@@ -41,6 +48,8 @@ fn Mover.held_only_by(self, vehicle: VehicleId) -> List<DistrictId> {
 }
 
 fn Mover.is_held_without(self, vehicle: VehicleId, district: DistrictId) -> Bool {
+  proved require @town.has(district)
+
   for other, crew in @crews {
     if other != vehicle and @reaches(crew.status.base(), district) { return true }
   }
@@ -49,9 +58,19 @@ fn Mover.is_held_without(self, vehicle: VehicleId, district: DistrictId) -> Bool
 }
 
 fn Mover.demand_within_reach(self, post: DistrictId, districts: [DistrictId]) -> Int {
+  proved require @town.has(post), @is_on_map(districts)
+  claim 0 <= result <= 1 << 60
+
   districts.sum(district => if @reaches(post, district) { Int(@town.demand[district]) } else { 0 })
 }
 
 fn Mover.demand_out_of_reach(self, post: DistrictId, districts: [DistrictId]) -> Int {
+  proved require @town.has(post), @is_on_map(districts)
+  claim 0 <= result <= 1 << 60
+
   districts.sum(district => if @reaches(post, district) { 0 } else { Int(@town.demand[district]) })
+}
+
+spec fn Mover.is_on_map(self, districts: [DistrictId]) -> Bool {
+  districts.size <= @town.demand.size and every district in districts { @town.has(district) }
 }

@@ -11,6 +11,8 @@ pub data Crew {
 
 // Returns the workload after some more time in the same status.
 pub fn Crew.workload_after(self, elapsed: Seconds) -> Seconds {
+  proved require @workload + elapsed <= u32.max_value()
+
   match @status {
     :on_call(_) | :driving(_) => @workload + elapsed
     // Rest can't be saved up.

@@ -45,11 +45,15 @@ export fn Mover.propose(self) -> Move? {
 
   var best: Move? = none
   for post in @town.posts {
+    invariant if best is some(move) { @can_rank(move) }
+
     closed = @demand_within_reach(post, gaps)
     if closed <= @settings.threshold { continue }
 
     leads = @vehicles().filter(vehicle => @allows(Leg { vehicle, post }))
     for donor, districts in held {
+      invariant if best is some(move) { @can_rank(move) }
+
       gain = closed - @demand_out_of_reach(post, districts)
       if gain <= @settings.threshold { continue }
 
@@ -69,12 +73,17 @@ fn Mover.best_route(
   leads: [VehicleId],
   gain: Int,
 ) -> Move? {
+  proved require gain > 0, every vehicle in leads { @allows(Leg { vehicle, post }) }
+  claim if result is some(move) { @can_rank(move) }
+
   // A chain would only disturb another crew for the same gain.
   direct = Leg { vehicle: donor, post }
   if @allows(direct) { return Move { lead: direct, gain } }
 
   var best: Move? = none
   for vehicle in leads {
+    invariant if best is some(move) { @can_rank(move) }
+
     vacated = @crews[vehicle].status.base() else panic("a lead is available")
     backfill = Leg { vehicle: donor, post: vacated }
     if @allows(backfill) {
@@ -105,6 +114,8 @@ export fn Mover.accept(edit self, move: Move) fails Obstacle {
 }
 
 fn Mover.send(edit self, leg: Leg) {
+  proved require @allows(leg)
+
   @crews[leg.vehicle].status = :driving(Drive { district: @start_of(leg), destination: leg.post })
 }
 
@@ -132,10 +143,19 @@ fn Mover.obstacle_to(self, leg: Leg) -> Obstacle? {
 fn Mover.allows(self, leg: Leg) -> Bool { @obstacle_to(leg) is none }
 
 fn Mover.better(self, best: Move?, other: Move) -> Move {
+  proved require @can_rank(other), if best is some(move) { @can_rank(move) }
+  claim result == other or result == best
+
   if best is some(move) and @rank(move) <= @rank(other) { move } else { other }
 }
 
+spec fn Mover.can_rank(self, move: Move) -> Bool {
+  move.gain > 0 and @allows(move.lead) and @allows(move.last_leg())
+}
+
 fn Mover.rank(self, move: Move) -> Rank {
+  proved require @can_rank(move)
+
   legs = move.legs()
   Rank {
     spared_crews: legs.count(leg => @crews[leg.vehicle].is_spared(@settings.tired_after)),
@@ -149,8 +169,14 @@ fn Mover.rank(self, move: Move) -> Rank {
   }
 }
 
-fn Mover.drive_time(self, leg: Leg) -> Int { @town.travel_time(@start_of(leg), leg.post) }
+fn Mover.drive_time(self, leg: Leg) -> Int {
+  proved require @allows(leg)
+
+  @town.travel_time(@start_of(leg), leg.post)
+}
 
 fn Mover.start_of(self, leg: Leg) -> DistrictId {
+  proved require @allows(leg)
+
   @crews[leg.vehicle].status.position() else panic("an allowed leg's vehicle is available")
 }

@@ -1,5 +1,8 @@
 // Moves idle ambulances between waiting posts, to close gaps in coverage.
 
+// A panic would abort the simulator.
+must not panic
+
 part coverage, moves, refusals
 
 import ./bad_input { BadInput }

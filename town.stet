@@ -21,6 +21,8 @@ pub type Town {
   pub readonly posts: Set<DistrictId>,
 }
   claim @travel.size == @demand.size * @demand.size
+  // This follows from the size of `travel`, and is why a sum of demands fits in an Int.
+  claim @demand.size <= 1 << 28
   claim every post in @posts { 0 <= post < @demand.size }
 
 pub fn Town.new(demand: [Demand], travel: [Seconds], posts: [DistrictId]) -> Town fails BadInput {
@@ -47,12 +49,14 @@ pub fn Town.set_travel(edit self, travel: [Seconds]) fails BadInput {
 }
 
 pub fn Town.travel_time(self, from: DistrictId, to: DistrictId) -> Seconds {
-  require @has(from), @has(to)
+  proved require @has(from), @has(to)
 
   @travel[from * @size() + to]
 }
 
 pub fn Town.is_within(self, from: DistrictId, to: DistrictId, limit: Seconds) -> Bool {
+  proved require @has(from), @has(to)
+
   time = @travel_time(from, to)
   time != no_route and time <= limit
 }
