@@ -4,15 +4,27 @@ part of standby
 
 // Lists, in order, the districts that no available vehicle can reach in time from where it is now.
 export fn Mover.uncovered(self) -> List<DistrictId> {
-  @districts().filter(district => {
-    not @crews.any(crew => @reaches(crew.status.position(), district))
-  })
+  claim result == @all_districts().filter(district => not @is_covered_now(district))
+
+  @districts().filter(district => not @is_answered(district))
 }
 
-fn Mover.districts(self) -> List<DistrictId> { List.filled_by(@town.size(), district => district) }
+fn Mover.is_answered(self, district: DistrictId) -> Bool {
+  proved require @town.has(district)
+  claim result == @is_covered_now(district)
+
+  @crews.any(crew => @reaches(crew.status.position(), district))
+}
+
+fn Mover.districts(self) -> List<DistrictId> {
+  claim result == @all_districts()
+
+  List.filled_by(@town.size(), district => district)
+}
 
 fn Mover.reaches(self, from: DistrictId?, district: DistrictId) -> Bool {
   proved require @town.has(district), if from is some(start) { @town.has(start) }
+  claim result == (from is some(start) and @can_drive(start, district, @settings.response_time))
 
   from is some(start) and @town.is_within(start, district, @settings.response_time)
 }

@@ -20,6 +20,8 @@ pub data Move {
 fn Move.last_leg(self) -> Leg { @backfill else @lead }
 
 fn Move.legs(self) -> List<Leg> {
+  claim result.size <= 2
+
   if @backfill is some(backfill) { [@lead, backfill] } else { [@lead] }
 }
 
@@ -40,6 +42,15 @@ Rank is Ordered
 // Returns the best move whose gain passes the threshold, or none if there isn't one. It changes
 // nothing, so accept or refuse the move, and then ask again until there's none.
 export fn Mover.propose(self) -> Move? {
+  claim if result is some(move) { @is_fair(move) }
+
+  // A crew on a call or a protected meal break is never moved.
+  claim every vehicle, crew in @crews {
+    if crew.status is :on_call(_) or (crew.status is :on_break(meal) and meal.is_protected) {
+      not (result is some(move) and move.shifts(vehicle))
+    }
+  }
+
   gaps = @gaps()
   held = List.filled_by(@crews.size, vehicle => @held_only_by(vehicle))
 
@@ -98,6 +109,12 @@ fn Mover.best_route(
 // since the move was proposed, so it's judged afresh, whatever its `gain` says. If it no longer
 // passes, nothing changes.
 export fn Mover.accept(edit self, move: Move) fails Obstacle {
+  claim if succeeds { (old self).is_fair(move) } else { identical(self, old self) }
+  claim every vehicle, crew in old @crews { move.shifts(vehicle) or @crews[vehicle] == crew }
+  claim if succeeds {
+    every leg in move.legs() { is_based_at(@crews[leg.vehicle].status, leg.post) }
+  }
+
   if @obstacle_to(move.lead) is some(obstacle) { fail obstacle }
   if move.backfill is some(backfill) {
     if @obstacle_to(backfill) is some(obstacle) { fail obstacle }
@@ -131,6 +148,8 @@ pub type Obstacle =
   | too_little_gain
 
 fn Mover.obstacle_to(self, leg: Leg) -> Obstacle? {
+  claim (result is none) == @is_fair_leg(leg)
+
   if not @has_vehicle(leg.vehicle) or not @town.posts.has(leg.post) { return :not_a_move }
   status = @crews[leg.vehicle].status
   from = status.position() else return :unavailable(leg.vehicle)
@@ -149,9 +168,7 @@ fn Mover.better(self, best: Move?, other: Move) -> Move {
   if best is some(move) and @rank(move) <= @rank(other) { move } else { other }
 }
 
-spec fn Mover.can_rank(self, move: Move) -> Bool {
-  move.gain > 0 and @allows(move.lead) and @allows(move.last_leg())
-}
+spec fn Mover.can_rank(self, move: Move) -> Bool { move.gain > 0 and @is_fair(move) }
 
 fn Mover.rank(self, move: Move) -> Rank {
   proved require @can_rank(move)
@@ -161,7 +178,7 @@ fn Mover.rank(self, move: Move) -> Rank {
     spared_crews: legs.count(leg => @crews[leg.vehicle].is_spared(@settings.tired_after)),
     forgone_gain: -move.gain,
     vehicles: legs.size,
-    drive: legs.sum(leg => @drive_time(leg)),
+    drive: legs.sum(leg => Int(@drive_time(leg))),
     workload: legs.sum(leg => Int(@crews[leg.vehicle].workload)),
     lead: move.lead.vehicle,
     post: move.lead.post,
@@ -169,7 +186,7 @@ fn Mover.rank(self, move: Move) -> Rank {
   }
 }
 
-fn Mover.drive_time(self, leg: Leg) -> Int {
+fn Mover.drive_time(self, leg: Leg) -> Seconds {
   proved require @allows(leg)
 
   @town.travel_time(@start_of(leg), leg.post)

@@ -13,6 +13,9 @@ pub type Refusal =
 // Records a refusal, which lasts for `refusal_time` from now. It doesn't call back a vehicle that's
 // already on its way.
 export fn Mover.refuse(edit self, refusal: Refusal) fails BadInput {
+  claim if succeeds { @refused_until[refusal] >= @now + @settings.refusal_time }
+  claim if fails { identical(self, old self) }
+
   match refusal {
     :leg(leg) => {
       @check_vehicle(leg.vehicle)

@@ -3,12 +3,12 @@
 // A panic would abort the simulator.
 must not panic
 
-part coverage, moves, refusals
+part coverage, moves, refusals, rules
 
 import ./bad_input { BadInput }
 import ./crew { Crew }
 import ./status { Drive, Status }
-import ./town { Demand, DistrictId, Seconds, Town }
+import ./town { Demand, DistrictId, Seconds, Town, no_route }
 
 // A vehicle's position in the fleet, from 0.
 pub type VehicleId = Int
@@ -40,6 +40,18 @@ pub type Mover {
   claim every crew in @crews { crew.status.unknown_district(@town) is none }
   // So a workload can't overflow before the clock does.
   claim every crew in @crews { crew.workload <= @now }
+  // Only the simulator's report changes what a busy crew is doing.
+  claim every pub method except [report] {
+    @crews.size == (old @crews).size and every vehicle, crew in old @crews {
+      if not is_available(crew.status) { @crews[vehicle].status == crew.status }
+    }
+  }
+  // No refusal is forgotten or cut short.
+  claim every pub method {
+    every refusal, until in old @refused_until {
+      @refused_until.has(refusal) and @refused_until[refusal] >= until
+    }
+  }
 
 // Begins an exercise. There's a district for each item of `demand`, and a vehicle for each item of
 // `fleet`. With n districts, `travel[a * n + b]` is the time from a to b. `posts` lists the
@@ -79,6 +91,9 @@ export fn Mover.advance_to(edit self, now: Seconds) fails BadInput {
 
 // Records a change in what a vehicle is doing, or in where it is.
 export fn Mover.report(edit self, vehicle: VehicleId, status: Status) fails BadInput {
+  claim if succeeds { @crews[vehicle].status == status } else { identical(self, old self) }
+  claim every other, crew in old @crews { other == vehicle or @crews[other] == crew }
+
   @check_vehicle(vehicle)
   if status.unknown_district(@town) is some(district) { fail :unknown_district(district) }
 

@@ -1,5 +1,4 @@
 import ./status { MealBreak, Release }
-import ./town { no_route }
 
 // On the street below, a vehicle covers its own district and the one on each side.
 const usual = Settings {
