@@ -32,10 +32,16 @@ fn Mover.reaches(self, from: DistrictId?, district: DistrictId) -> Bool {
 // Lists the districts that will still be out of reach once every vehicle is at its base, and the
 // crews that are about to be free are back.
 fn Mover.gaps(self) -> List<DistrictId> {
-  claim @is_on_map(result)
+  claim result == @all_gaps() and @is_on_map(result)
 
-  starts = @crews.map(crew => crew.status.base() else @free_soon_at(crew.status))
-  @districts().filter(district => not starts.any(start => @reaches(start, district)))
+  @districts().filter(district => not @is_provided_for(district))
+}
+
+fn Mover.is_provided_for(self, district: DistrictId) -> Bool {
+  proved require @town.has(district)
+  claim result == not @is_gap(district)
+
+  @crews.any(crew => @reaches(crew.status.base() else @free_soon_at(crew.status), district))
 }
 
 // An overdue crew doesn't count, or one long call could keep a gap open for as long as it lasted.
@@ -51,7 +57,7 @@ fn Mover.free_soon_at(self, status: Status) -> DistrictId? {
 // Lists the districts that this vehicle reaches from its base, and that no other does.
 fn Mover.held_only_by(self, vehicle: VehicleId) -> List<DistrictId> {
   proved require @has_vehicle(vehicle)
-  claim @is_on_map(result)
+  claim result == @dependents(vehicle) and @is_on_map(result)
 
   base = @crews[vehicle].status.base()
   @districts().filter(district => {
@@ -61,6 +67,7 @@ fn Mover.held_only_by(self, vehicle: VehicleId) -> List<DistrictId> {
 
 fn Mover.is_held_without(self, vehicle: VehicleId, district: DistrictId) -> Bool {
   proved require @town.has(district)
+  claim result == @is_held_by_another(vehicle, district)
 
   for other, crew in @crews {
     if other != vehicle and @reaches(crew.status.base(), district) { return true }
@@ -72,6 +79,7 @@ fn Mover.is_held_without(self, vehicle: VehicleId, district: DistrictId) -> Bool
 fn Mover.demand_within_reach(self, post: DistrictId, districts: [DistrictId]) -> Int {
   proved require @town.has(post), @is_on_map(districts)
   claim 0 <= result <= 1 << 60
+  claim result == districts.sum(district => @reached(post, district))
 
   districts.sum(district => if @reaches(post, district) { Int(@town.demand[district]) } else { 0 })
 }
@@ -79,6 +87,7 @@ fn Mover.demand_within_reach(self, post: DistrictId, districts: [DistrictId]) ->
 fn Mover.demand_out_of_reach(self, post: DistrictId, districts: [DistrictId]) -> Int {
   proved require @town.has(post), @is_on_map(districts)
   claim 0 <= result <= 1 << 60
+  claim result == districts.sum(district => @missed(post, district))
 
   districts.sum(district => if @reaches(post, district) { 0 } else { Int(@town.demand[district]) })
 }

@@ -42,7 +42,7 @@ Rank is Ordered
 // Returns the best move whose gain passes the threshold, or none if there isn't one. It changes
 // nothing, so accept or refuse the move, and then ask again until there's none.
 export fn Mover.propose(self) -> Move? {
-  claim if result is some(move) { @is_fair(move) }
+  claim if result is some(move) { @is_worthwhile(move) and move.gain == @gain_of(move) }
 
   // A crew on a call or a protected meal break is never moved.
   claim every vehicle, crew in @crews {
@@ -72,6 +72,10 @@ export fn Mover.propose(self) -> Move? {
     }
   }
 
+  prove if best is some(move) { move.gain == @gain_of(move) } by {
+    if best is some(move) { gain_splits(self, move) }
+  }
+
   best
 }
 
@@ -84,7 +88,8 @@ fn Mover.best_route(
   leads: [VehicleId],
   gain: Int,
 ) -> Move? {
-  proved require gain > 0, every vehicle in leads { @allows(Leg { vehicle, post }) }
+  proved require gain == @closed_by(post) - @opened_by(donor, post), gain > @settings.threshold
+  proved require every vehicle in leads { @allows(Leg { vehicle, post }) }
   claim if result is some(move) { @can_rank(move) }
 
   // A chain would only disturb another crew for the same gain.
@@ -109,7 +114,8 @@ fn Mover.best_route(
 // since the move was proposed, so it's judged afresh, whatever its `gain` says. If it no longer
 // passes, nothing changes.
 export fn Mover.accept(edit self, move: Move) fails Obstacle {
-  claim if succeeds { (old self).is_fair(move) } else { identical(self, old self) }
+  claim succeeds == (old self).is_worthwhile(move)
+  claim if fails { identical(self, old self) }
   claim every vehicle, crew in old @crews { move.shifts(vehicle) or @crews[vehicle] == crew }
   claim if succeeds {
     every leg in move.legs() { is_based_at(@crews[leg.vehicle].status, leg.post) }
@@ -121,6 +127,7 @@ export fn Mover.accept(edit self, move: Move) fails Obstacle {
     if @crews[move.lead.vehicle].status.base() != backfill.post { fail :not_a_move }
   }
 
+  proof gain_splits(self, move)
   post = move.lead.post
   closed = @demand_within_reach(post, @gaps())
   opened = @demand_out_of_reach(post, @held_only_by(move.last_leg().vehicle))
@@ -168,7 +175,11 @@ fn Mover.better(self, best: Move?, other: Move) -> Move {
   if best is some(move) and @rank(move) <= @rank(other) { move } else { other }
 }
 
-spec fn Mover.can_rank(self, move: Move) -> Bool { move.gain > 0 and @is_fair(move) }
+spec fn Mover.can_rank(self, move: Move) -> Bool {
+  @is_fair(move)
+    and move.gain > @settings.threshold
+    and move.gain == @closed_by(move.lead.post) - @opened_by(move.donor(), move.lead.post)
+}
 
 fn Mover.rank(self, move: Move) -> Rank {
   proved require @can_rank(move)

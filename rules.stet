@@ -65,3 +65,80 @@ spec fn Mover.is_fair(self, move: Move) -> Bool {
 spec fn Move.shifts(self, vehicle: Int) -> Bool {
   @lead.vehicle == vehicle or (@backfill is some(backfill) and backfill.vehicle == vehicle)
 }
+
+// Whether the vehicle is available, and reaches the district in time from where it will end up.
+spec fn Mover.holds(self, status: Status, district: Int) -> Bool {
+  match status {
+    :idle(here) => @can_drive(here, district, @settings.response_time)
+    :driving(drive) => @can_drive(drive.destination, district, @settings.response_time)
+    :on_break(meal) =>
+      not meal.is_protected and @can_drive(meal.district, district, @settings.response_time)
+    :on_call(_) | :off_duty => false
+  }
+}
+
+spec fn Mover.is_held(self, district: Int) -> Bool {
+  any crew in @crews { @holds(crew.status, district) }
+}
+
+spec fn Mover.is_held_after(self, move: Move, district: Int) -> Bool {
+  @can_drive(move.lead.post, district, @settings.response_time)
+    or (move.backfill is some(leg) and @can_drive(leg.post, district, @settings.response_time))
+    or any vehicle, crew in @crews { not move.shifts(vehicle) and @holds(crew.status, district) }
+}
+
+// Whether a busy crew is due to be free soon, and within reach of the district.
+spec fn Mover.will_hold(self, status: Status, district: Int) -> Bool {
+  match status {
+    :on_call(some(release)) => 0 <= release.at - @now <= @settings.lookahead
+      and @can_drive(release.district, district, @settings.response_time)
+    :on_break(meal) => meal.is_protected
+      and 0 <= meal.ends_at - @now <= @settings.lookahead
+      and @can_drive(meal.district, district, @settings.response_time)
+    else => false
+  }
+}
+
+spec fn Mover.is_gap(self, district: Int) -> Bool {
+  not any crew in @crews {
+    @holds(crew.status, district) or @will_hold(crew.status, district)
+  }
+}
+
+spec fn Mover.demand_if(self, district: Int, condition: Bool) -> Int {
+  if condition and 0 <= district < @town.demand.size { @town.demand[district] } else { 0 }
+}
+
+// The demand that's covered once every vehicle has finished its drive.
+spec fn Mover.covered_demand(self) -> Int {
+  @all_districts().sum(district => @demand_if(district, @is_held(district)))
+}
+
+spec fn Mover.covered_demand_after(self, move: Move) -> Int {
+  @all_districts().sum(district => @demand_if(district, @is_held_after(move, district)))
+}
+
+spec fn Mover.gain_in(self, move: Move, district: Int) -> Int {
+  if @is_held_after(move, district) {
+    @demand_if(district, @is_gap(district))
+  } else {
+    -@demand_if(district, @is_held(district))
+  }
+}
+
+spec fn Mover.gain_of(self, move: Move) -> Int {
+  @all_districts().sum(district => @gain_in(move, district))
+}
+
+spec fn Mover.is_worthwhile(self, move: Move) -> Bool {
+  @is_fair(move) and @gain_of(move) > @settings.threshold
+}
+
+// No proposal leaves the town worse off. Covered demand does rise by more than the threshold.
+pub proof fn proposals_raise_coverage(mover: Mover) {
+  claim if mover.propose() is some(move) {
+    mover.covered_demand_after(move) > mover.covered_demand() + mover.settings.threshold
+  }
+
+  if mover.propose() is some(move) { gain_is_real(mover, move) }
+}

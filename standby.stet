@@ -3,7 +3,7 @@
 // A panic would abort the simulator.
 must not panic
 
-part coverage, moves, refusals, rules
+part coverage, moves, refusals, rules, proofs/gain
 
 import ./bad_input { BadInput }
 import ./crew { Crew }

@@ -1,0 +1,77 @@
+// Why the search may work out a move's gain from just its post and the vehicle that isn't replaced.
+
+part of standby
+
+spec fn Mover.is_held_by_another(self, vehicle: Int, district: Int) -> Bool {
+  any other, crew in @crews { other != vehicle and @holds(crew.status, district) }
+}
+
+spec fn Mover.depends_on(self, vehicle: Int, district: Int) -> Bool {
+  0 <= vehicle < @crews.size
+    and @holds(@crews[vehicle].status, district)
+    and not @is_held_by_another(vehicle, district)
+}
+
+spec fn Mover.all_gaps(self) -> List<Int> { @all_districts().filter(district => @is_gap(district)) }
+
+spec fn Mover.dependents(self, vehicle: Int) -> List<Int> {
+  @all_districts().filter(district => @depends_on(vehicle, district))
+}
+
+spec fn Mover.reached(self, post: Int, district: Int) -> Int {
+  @demand_if(district, @can_drive(post, district, @settings.response_time))
+}
+
+spec fn Mover.missed(self, post: Int, district: Int) -> Int {
+  @demand_if(district, not @can_drive(post, district, @settings.response_time))
+}
+
+spec fn Mover.closed_by(self, post: Int) -> Int {
+  @all_gaps().sum(district => @reached(post, district))
+}
+
+spec fn Mover.opened_by(self, donor: Int, post: Int) -> Int {
+  @dependents(donor).sum(district => @missed(post, district))
+}
+
+spec fn Move.donor(self) -> Int {
+  if @backfill is some(backfill) { backfill.vehicle } else { @lead.vehicle }
+}
+
+// A chain covers just what its donor would by driving all the way.
+proof fn chain_is_one_shift(mover: Mover, move: Move, district: Int) {
+  require mover.is_fair(move)
+  claim mover.is_held_after(move, district)
+    == (mover.can_drive(move.lead.post, district, mover.settings.response_time)
+      or mover.is_held_by_another(move.donor(), district))
+}
+
+proof fn gain_splits(mover: Mover, move: Move) {
+  require mover.is_fair(move)
+  claim mover.gain_of(move)
+    == mover.closed_by(move.lead.post) - mover.opened_by(move.donor(), move.lead.post)
+
+  spec post = move.lead.post
+  spec donor = move.donor()
+  spec all = mover.all_districts()
+  prove every d in all {
+    mover.gain_in(move, d)
+      == (if mover.is_gap(d) { mover.reached(post, d) } else { 0 })
+        - (if mover.depends_on(donor, d) { mover.missed(post, d) } else { 0 })
+  } by {
+    chain_is_one_shift(mover, move, d)
+  }
+
+  filter_sum(all, d => mover.is_gap(d), d => mover.reached(post, d))
+  filter_sum(all, d => mover.depends_on(donor, d), d => mover.missed(post, d))
+}
+
+// Allowing for crews that are about to be free only ever lowers a gain.
+proof fn gain_is_real(mover: Mover, move: Move) {
+  claim mover.covered_demand_after(move) - mover.covered_demand() >= mover.gain_of(move)
+
+  prove every d in mover.all_districts() {
+    mover.demand_if(d, mover.is_held_after(move, d))
+      >= mover.demand_if(d, mover.is_held(d)) + mover.gain_in(move, d)
+  }
+}
