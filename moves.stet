@@ -19,19 +19,13 @@ pub data Move {
 // drove all the way to the gap.
 fn Move.last_leg(self) -> Leg { @backfill else @lead }
 
-fn Move.legs(self) -> List<Leg> {
-  claim result.size <= 2
-
-  if @backfill is some(backfill) { [@lead, backfill] } else { [@lead] }
-}
-
 // The fields are in order of importance, and less is better.
 data Rank {
-  spared_crews: Int,
+  spared_crews: Int = 0,
   forgone_gain: Int,
-  vehicles: Int,
-  drive: Int,
-  workload: Int,
+  vehicles: Int = 0,
+  drive: Int = 0,
+  workload: Int = 0,
   lead: VehicleId,
   post: DistrictId,
   last: VehicleId,
@@ -43,6 +37,11 @@ Rank is Ordered
 // nothing, so accept or refuse the move, and then ask again until there's none.
 export fn Mover.propose(self) -> Move? {
   claim if result is some(move) { @is_worthwhile(move) and move.gain == @gain_of(move) }
+
+  // No worthwhile move is missed, and none would be kinder to tired crews or else gain more.
+  claim every other: Move {
+    if @is_worthwhile(other) { @is_as_good(result, other, @gain_of(other)) }
+  }
 
   // A crew on a call or a protected meal break is never moved.
   claim every vehicle, crew in @crews {
@@ -56,24 +55,53 @@ export fn Mover.propose(self) -> Move? {
 
   var best: Move? = none
   for post in @town.posts {
-    invariant if best is some(move) { @can_rank(move) }
+    invariant if best is some(move) { @is_candidate(move) }
+    invariant every other: Move { _rest.has(other.lead.post) or @rules_out(best, other) }
 
-    closed = @demand_within_reach(post, gaps)
-    if closed <= @settings.threshold { continue }
-
-    leads = @vehicles().filter(vehicle => @allows(Leg { vehicle, post }))
-    for donor, districts in held {
-      invariant if best is some(move) { @can_rank(move) }
-
-      gain = closed - @demand_out_of_reach(post, districts)
-      if gain <= @settings.threshold { continue }
-
-      if @best_route(donor, post, leads, gain) is some(move) { best = @better(best, move) }
-    }
+    if @best_move_to(post, gaps, held) is some(move) { best = @better(best, move) }
   }
 
-  prove if best is some(move) { move.gain == @gain_of(move) } by {
-    if best is some(move) { gain_splits(self, move) }
+  prove every other: Move {
+    if @is_fair(other) { @gain_of(other) == @quick_gain(other) }
+  } by {
+    gain_splits(self, other)
+  }
+
+  best
+}
+
+// `held` has, for each vehicle, the districts that no other reaches.
+fn Mover.best_move_to(
+  self,
+  post: DistrictId,
+  gaps: [DistrictId],
+  held: [List<DistrictId>],
+) -> Move? {
+  proved require @town.has(post), gaps == @all_gaps(), @is_on_map(gaps), held.size == @crews.size
+  proved require every vehicle, districts in held {
+    districts == @dependents(vehicle) and @is_on_map(districts)
+  }
+
+  claim if result is some(move) { @is_candidate(move) }
+  claim every other: Move {
+    if other.lead.post == post { @rules_out(result, other) }
+  }
+
+  closed = @demand_within_reach(post, gaps)
+  if closed <= @settings.threshold { return none }
+
+  leads = @vehicles().filter(vehicle => @allows(Leg { vehicle, post }))
+  var best: Move? = none
+  for donor, districts in held {
+    invariant if best is some(move) { @is_candidate(move) }
+    invariant every other: Move {
+      if other.lead.post == post and other.donor() < donor { @rules_out(best, other) }
+    }
+
+    gain = closed - @demand_out_of_reach(post, districts)
+    if gain <= @settings.threshold { continue }
+
+    if @best_route(donor, post, leads, gain) is some(move) { best = @better(best, move) }
   }
 
   best
@@ -90,15 +118,29 @@ fn Mover.best_route(
 ) -> Move? {
   proved require gain == @closed_by(post) - @opened_by(donor, post), gain > @settings.threshold
   proved require every vehicle in leads { @allows(Leg { vehicle, post }) }
-  claim if result is some(move) { @can_rank(move) }
+  proved require every vehicle in 0..@crews.size {
+    if @is_fair_leg(Leg { vehicle, post }) { leads.has(vehicle) }
+  }
+
+  claim if result is some(move) { @is_candidate(move) }
+  claim every other: Move {
+    if other.lead.post == post and other.donor() == donor { @rules_out(result, other) }
+  }
 
   // A chain would only disturb another crew for the same gain.
   direct = Leg { vehicle: donor, post }
   if @allows(direct) { return Move { lead: direct, gain } }
 
   var best: Move? = none
-  for vehicle in leads {
-    invariant if best is some(move) { @can_rank(move) }
+  for at, vehicle in leads {
+    invariant if best is some(move) { @is_candidate(move) }
+    invariant every other: Move {
+      if other.lead.post == post
+          and other.donor() == donor
+          and leads[..at].has(other.lead.vehicle) {
+        @rules_out(best, other)
+      }
+    }
 
     vacated = @crews[vehicle].status.base() else panic("a lead is available")
     backfill = Leg { vehicle: donor, post: vacated }
@@ -118,7 +160,11 @@ export fn Mover.accept(edit self, move: Move) fails Obstacle {
   claim if fails { identical(self, old self) }
   claim every vehicle, crew in old @crews { move.shifts(vehicle) or @crews[vehicle] == crew }
   claim if succeeds {
-    every leg in move.legs() { is_based_at(@crews[leg.vehicle].status, leg.post) }
+    is_based_at(@crews[move.lead.vehicle].status, move.lead.post)
+  }
+
+  claim if succeeds and move.backfill is some(leg) {
+    is_based_at(@crews[leg.vehicle].status, leg.post)
   }
 
   if @obstacle_to(move.lead) is some(obstacle) { fail obstacle }
@@ -169,38 +215,36 @@ fn Mover.obstacle_to(self, leg: Leg) -> Obstacle? {
 fn Mover.allows(self, leg: Leg) -> Bool { @obstacle_to(leg) is none }
 
 fn Mover.better(self, best: Move?, other: Move) -> Move {
-  proved require @can_rank(other), if best is some(move) { @can_rank(move) }
+  proved require @is_candidate(other), if best is some(move) { @is_candidate(move) }
   claim result == other or result == best
+  claim @is_as_good(result, other, other.gain)
+  claim if best is some(move) { @is_as_good(result, move, move.gain) }
 
   if best is some(move) and @rank(move) <= @rank(other) { move } else { other }
 }
 
-spec fn Mover.can_rank(self, move: Move) -> Bool {
-  @is_fair(move)
-    and move.gain > @settings.threshold
-    and move.gain == @closed_by(move.lead.post) - @opened_by(move.donor(), move.lead.post)
-}
-
 fn Mover.rank(self, move: Move) -> Rank {
-  proved require @can_rank(move)
+  proved require @is_candidate(move)
+  claim result.spared_crews == @burden_of(move) and result.forgone_gain == -move.gain
 
-  legs = move.legs()
-  Rank {
-    spared_crews: legs.count(leg => @crews[leg.vehicle].is_spared(@settings.tired_after)),
+  var rank = Rank {
     forgone_gain: -move.gain,
-    vehicles: legs.size,
-    drive: legs.sum(leg => Int(@drive_time(leg))),
-    workload: legs.sum(leg => Int(@crews[leg.vehicle].workload)),
     lead: move.lead.vehicle,
     post: move.lead.post,
     last: move.last_leg().vehicle,
   }
+
+  @add_costs(edit rank, move.lead)
+  if move.backfill is some(backfill) { @add_costs(edit rank, backfill) }
+  rank
 }
 
-fn Mover.drive_time(self, leg: Leg) -> Seconds {
-  proved require @allows(leg)
-
-  @town.travel_time(@start_of(leg), leg.post)
+inline fn Mover.add_costs(self, edit rank: Rank, leg: Leg) {
+  crew = @crews[leg.vehicle]
+  if crew.is_spared(@settings.tired_after) { rank.spared_crews += 1 }
+  rank.vehicles += 1
+  rank.drive += @town.travel_time(@start_of(leg), leg.post)
+  rank.workload += crew.workload
 }
 
 fn Mover.start_of(self, leg: Leg) -> DistrictId {

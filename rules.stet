@@ -134,6 +134,24 @@ spec fn Mover.is_worthwhile(self, move: Move) -> Bool {
   @is_fair(move) and @gain_of(move) > @settings.threshold
 }
 
+spec fn Mover.burden_on(self, vehicle: Int) -> Int {
+  crew = @crews.get(vehicle) else return 0
+  if crew.workload > @settings.tired_after or crew.status is :on_break(_) { 1 } else { 0 }
+}
+
+// How many of the move's crews are tired or at a meal.
+spec fn Mover.burden_of(self, move: Move) -> Int {
+  @burden_on(move.lead.vehicle)
+    + if move.backfill is some(leg) { @burden_on(leg.vehicle) } else { 0 }
+}
+
+// Whether `best` disturbs fewer such crews than `other` does, or as many for at least this gain.
+spec fn Mover.is_as_good(self, best: Move?, other: Move, gain: Int) -> Bool {
+  best is some(move)
+    and (@burden_of(move) < @burden_of(other)
+      or (@burden_of(move) == @burden_of(other) and move.gain >= gain))
+}
+
 // No proposal leaves the town worse off. Covered demand does rise by more than the threshold.
 pub proof fn proposals_raise_coverage(mover: Mover) {
   claim if mover.propose() is some(move) {

@@ -38,6 +38,22 @@ spec fn Move.donor(self) -> Int {
   if @backfill is some(backfill) { backfill.vehicle } else { @lead.vehicle }
 }
 
+spec fn Mover.quick_gain(self, move: Move) -> Int {
+  @closed_by(move.lead.post) - @opened_by(move.donor(), move.lead.post)
+}
+
+// Whether the search could pick this move.
+spec fn Mover.is_candidate(self, move: Move) -> Bool {
+  @is_fair(move) and move.gain > @settings.threshold and move.gain == @quick_gain(move)
+}
+
+// Whether the search may pass over `other`, given the best that it has found.
+spec fn Mover.rules_out(self, best: Move?, other: Move) -> Bool {
+  if @is_fair(other) and @quick_gain(other) > @settings.threshold {
+    @is_as_good(best, other, @quick_gain(other))
+  }
+}
+
 // A chain covers just what its donor would by driving all the way.
 proof fn chain_is_one_shift(mover: Mover, move: Move, district: Int) {
   require mover.is_fair(move)
@@ -48,8 +64,7 @@ proof fn chain_is_one_shift(mover: Mover, move: Move, district: Int) {
 
 proof fn gain_splits(mover: Mover, move: Move) {
   require mover.is_fair(move)
-  claim mover.gain_of(move)
-    == mover.closed_by(move.lead.post) - mover.opened_by(move.donor(), move.lead.post)
+  claim mover.gain_of(move) == mover.quick_gain(move)
 
   spec post = move.lead.post
   spec donor = move.donor()
