@@ -157,7 +157,6 @@ fn Mover.best_route(
 // passes, nothing changes.
 export fn Mover.accept(edit self, move: Move) fails Obstacle {
   claim succeeds == (old self).is_worthwhile(move)
-  claim if fails { identical(self, old self) }
   claim every vehicle, crew in old @crews { move.shifts(vehicle) or @crews[vehicle] == crew }
   claim if succeeds {
     is_based_at(@crews[move.lead.vehicle].status, move.lead.post)

@@ -14,7 +14,6 @@ pub type Refusal =
 // already on its way.
 export fn Mover.refuse(edit self, refusal: Refusal) fails BadInput {
   claim if succeeds { @refused_until[refusal] >= @now + @settings.refusal_time }
-  claim if fails { identical(self, old self) }
 
   match refusal {
     :leg(leg) => {

@@ -46,6 +46,9 @@ pub type Mover {
       if not is_available(crew.status) { @crews[vehicle].status == crew.status }
     }
   }
+  claim every pub method {
+    if fails { identical(self, old self) }
+  }
   // No refusal is forgotten or cut short.
   claim every pub method {
     every refusal, until in old @refused_until {
@@ -64,6 +67,15 @@ export fn Mover.new(
   settings: Settings,
   now: Seconds,
 ) -> Mover fails BadInput {
+  claim if succeeds {
+    result.town.demand == demand
+      and result.town.travel == travel
+      and (every post: DistrictId { result.town.posts.has(post) == posts.has(post) })
+      and result.crews.map(crew => crew.status) == fleet
+      and result.settings == settings
+      and result.now == now
+  }
+
   town = Town.new(demand, travel, posts)
   for status in fleet {
     if status.unknown_district(town) is some(district) { fail :unknown_district(district) }
@@ -73,16 +85,34 @@ export fn Mover.new(
 }
 
 // Replaces the expected demand, as when the evening begins.
-export fn Mover.set_demand(edit self, demand: [Demand]) fails BadInput { @town.set_demand(demand) }
+export fn Mover.set_demand(edit self, demand: [Demand]) fails BadInput {
+  claim succeeds == (demand.size == old @town.demand.size)
+  claim if succeeds { @town.demand == demand and @town.travel == old @town.travel }
+
+  @town.set_demand(demand)
+}
 
 // Replaces the travel times, as when a bridge closes.
-export fn Mover.set_travel(edit self, travel: [Seconds]) fails BadInput { @town.set_travel(travel) }
+export fn Mover.set_travel(edit self, travel: [Seconds]) fails BadInput {
+  claim succeeds == (travel.size == old @town.travel.size)
+  claim if succeeds { @town.travel == travel and @town.demand == old @town.demand }
 
-export fn Mover.set_settings(edit self, settings: Settings) { @settings = settings }
+  @town.set_travel(travel)
+}
+
+export fn Mover.set_settings(edit self, settings: Settings) {
+  claim identical(self, Mover { ..old self, settings })
+
+  @settings = settings
+}
 
 // Sets the clock. Call it before reporting what happened at that time. It changes no status, so a
 // call or a break lasts until its end is reported.
 export fn Mover.advance_to(edit self, now: Seconds) fails BadInput {
+  claim succeeds == (now >= old @now)
+  claim if succeeds { @now == now }
+  claim every vehicle, crew in old @crews { @crews[vehicle].status == crew.status }
+
   if now < @now { fail :clock_went_back }
   elapsed = now - @now
   for edit crew in @crews { crew.workload = crew.workload_after(elapsed) }
@@ -91,7 +121,7 @@ export fn Mover.advance_to(edit self, now: Seconds) fails BadInput {
 
 // Records a change in what a vehicle is doing, or in where it is.
 export fn Mover.report(edit self, vehicle: VehicleId, status: Status) fails BadInput {
-  claim if succeeds { @crews[vehicle].status == status } else { identical(self, old self) }
+  claim if succeeds { @crews[vehicle].status == status }
   claim every other, crew in old @crews { other == vehicle or @crews[other] == crew }
 
   @check_vehicle(vehicle)
