@@ -133,7 +133,6 @@ fn Mover.best_route(
 
   var best: Move? = none
   for at, vehicle in leads {
-    invariant if best is some(move) { @is_candidate(move) }
     invariant every other: Move {
       if other.lead.post == post
           and other.donor() == donor

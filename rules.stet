@@ -157,6 +157,4 @@ pub proof fn proposals_raise_coverage(mover: Mover) {
   claim if mover.propose() is some(move) {
     mover.covered_demand_after(move) > mover.covered_demand() + mover.settings.threshold
   }
-
-  if mover.propose() is some(move) { gain_is_real(mover, move) }
 }

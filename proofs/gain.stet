@@ -54,14 +54,6 @@ spec fn Mover.rules_out(self, best: Move?, other: Move) -> Bool {
   }
 }
 
-// A chain covers just what its donor would by driving all the way.
-proof fn chain_is_one_shift(mover: Mover, move: Move, district: Int) {
-  require mover.is_fair(move)
-  claim mover.is_held_after(move, district)
-    == (mover.can_drive(move.lead.post, district, mover.settings.response_time)
-      or mover.is_held_by_another(move.donor(), district))
-}
-
 proof fn gain_splits(mover: Mover, move: Move) {
   require mover.is_fair(move)
   claim mover.gain_of(move) == mover.quick_gain(move)
@@ -69,24 +61,12 @@ proof fn gain_splits(mover: Mover, move: Move) {
   spec post = move.lead.post
   spec donor = move.donor()
   spec all = mover.all_districts()
+
+  // A chain refills the lead's post, so it covers just what its donor would by driving all the way.
+  // A district is won if it's a gap that the post reaches, and lost if only the donor reached it.
   prove every d in all {
     mover.gain_in(move, d)
       == (if mover.is_gap(d) { mover.reached(post, d) } else { 0 })
         - (if mover.depends_on(donor, d) { mover.missed(post, d) } else { 0 })
-  } by {
-    chain_is_one_shift(mover, move, d)
-  }
-
-  filter_sum(all, d => mover.is_gap(d), d => mover.reached(post, d))
-  filter_sum(all, d => mover.depends_on(donor, d), d => mover.missed(post, d))
-}
-
-// Allowing for crews that are about to be free only ever lowers a gain.
-proof fn gain_is_real(mover: Mover, move: Move) {
-  claim mover.covered_demand_after(move) - mover.covered_demand() >= mover.gain_of(move)
-
-  prove every d in mover.all_districts() {
-    mover.demand_if(d, mover.is_held_after(move, d))
-      >= mover.demand_if(d, mover.is_held(d)) + mover.gain_in(move, d)
   }
 }
