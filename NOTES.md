@@ -20,3 +20,25 @@
 5. A tired crew is left alone while rested crews have a move worth making.
 6. A gap isn't left open when an allowed move is worth making.
 7. A bad number from the simulator is refused, changes nothing, and doesn't crash it.
+
+## Other rules that a user would notice
+- Every limit includes its last second: `response_time`, `max_drive`, `lookahead` and `refusal_time`.
+  A gain equal to the threshold doesn't pass it, and a workload equal to `tired_after` isn't tired.
+- A district's travel time to itself counts, and times may differ by direction. `no_route` is beyond
+  any limit.
+- The uncovered list is in order, and includes districts that have no demand.
+- The clock never goes back, and never changes a status. A protected break stays protected past its
+  expected end, until the simulator reports otherwise.
+- A crew that's past its expected release no longer counts as about to be free.
+- A workload grows by each second on a call or driving, shrinks by each second on a break, down to 0,
+  and is cleared by going off duty. Every crew starts an exercise at 0.
+- The best move has the fewest crews that are tired or at a meal, then the greatest gain, the fewest
+  vehicles, the least driving and the least workload, and then the lowest lead vehicle, post and
+  backfill vehicle.
+- So a chain is proposed only when its second vehicle may not drive straight to the gap. It has two
+  vehicles at most, and the brief gap while they drive isn't counted against it.
+- A vehicle that's driving to a post can be diverted. Moving a crew ends its unprotected break.
+- A post has no limit on its vehicles. Sending one to a post that's already covered gains nothing.
+- A refusal outlasts the vehicle's calls, keeps the length that was set when it was made, and can't
+  be withdrawn. It doesn't recall a vehicle on its way. To overrule the library, report the vehicle as
+  driving.
