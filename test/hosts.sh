@@ -2,17 +2,17 @@
 set -eu
 # Builds the library for C, and runs the C programs against it. It starts in the project's folder.
 
-stet build --lib c standby.stet -o dist/c
+stet build --lib c standby.stet -o tmp/hosts/lib
 
 compile() {
-  cc -O2 -Wall -Wextra -Werror -iquote dist/c "hosts/c/$1.c" dist/c/libstandby.a -pthread -o "dist/$1"
+  cc -O2 -Wall -Wextra -Werror -iquote tmp/hosts/lib "hosts/c/$1.c" tmp/hosts/lib/libstandby.a -pthread -o "tmp/hosts/$1"
 }
 
 compile test_api
-dist/test_api
+tmp/hosts/test_api
 
 compile demo
-dist/demo
+tmp/hosts/demo
 
 compile test_scale
-dist/test_scale
+tmp/hosts/test_scale
