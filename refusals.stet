@@ -14,6 +14,7 @@ pub type Refusal =
 // already on its way.
 export fn Mover.refuse(edit self, refusal: Refusal) fails BadInput {
   claim if succeeds { @refused_until[refusal] >= @now + @settings.refusal_time }
+  claim identical(self, Mover { ..old self, refused_until: @refused_until })
 
   match refusal {
     :leg(leg) => {

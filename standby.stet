@@ -88,6 +88,8 @@ export fn Mover.new(
 export fn Mover.set_demand(edit self, demand: [Demand]) fails BadInput {
   claim succeeds == (demand.size == old @town.demand.size)
   claim if succeeds { @town.demand == demand and @town.travel == old @town.travel }
+  claim identical(@town.posts, old @town.posts)
+    and identical(self, Mover { ..old self, town: @town })
 
   @town.set_demand(demand)
 }
@@ -96,6 +98,8 @@ export fn Mover.set_demand(edit self, demand: [Demand]) fails BadInput {
 export fn Mover.set_travel(edit self, travel: [Seconds]) fails BadInput {
   claim succeeds == (travel.size == old @town.travel.size)
   claim if succeeds { @town.travel == travel and @town.demand == old @town.demand }
+  claim identical(@town.posts, old @town.posts)
+    and identical(self, Mover { ..old self, town: @town })
 
   @town.set_travel(travel)
 }
@@ -111,7 +115,9 @@ export fn Mover.set_settings(edit self, settings: Settings) {
 export fn Mover.advance_to(edit self, now: Seconds) fails BadInput {
   claim succeeds == (now >= old @now)
   claim if succeeds { @now == now }
+  claim @crews.size == old @crews.size
   claim every vehicle, crew in old @crews { @crews[vehicle].status == crew.status }
+  claim identical(self, Mover { ..old self, crews: @crews, now: @now })
 
   if now < @now { fail :clock_went_back }
   elapsed = now - @now
@@ -122,7 +128,9 @@ export fn Mover.advance_to(edit self, now: Seconds) fails BadInput {
 // Records a change in what a vehicle is doing, or in where it is.
 export fn Mover.report(edit self, vehicle: VehicleId, status: Status) fails BadInput {
   claim if succeeds { @crews[vehicle].status == status }
+  claim @crews.size == old @crews.size
   claim every other, crew in old @crews { other == vehicle or @crews[other] == crew }
+  claim identical(self, Mover { ..old self, crews: @crews })
 
   @check_vehicle(vehicle)
   if status.unknown_district(@town) is some(district) { fail :unknown_district(district) }
