@@ -158,12 +158,19 @@ export fn Mover.accept(edit self, move: Move) fails Obstacle {
   claim succeeds == (old self).is_worthwhile(move)
   claim @crews.size == old @crews.size and identical(self, Mover { ..old self, crews: @crews })
   claim every vehicle, crew in old @crews { move.shifts(vehicle) or @crews[vehicle] == crew }
-  claim if succeeds {
-    is_based_at(@crews[move.lead.vehicle].status, move.lead.post)
+
+  // Each vehicle is now driving to its post, and is still where it was.
+  claim if succeeds { @has_set_off(old self, move.lead) }
+  claim if succeeds and move.backfill is some(leg) { @has_set_off(old self, leg) }
+
+  // No district comes off the uncovered list, or goes on it, before anyone has driven anywhere.
+  claim every district: Int {
+    @is_covered_now(district) == (old self).is_covered_now(district)
   }
 
-  claim if succeeds and move.backfill is some(leg) {
-    is_based_at(@crews[leg.vehicle].status, leg.post)
+  // This can only rise so far, so vehicles can't be shuffled in circles.
+  claim if succeeds {
+    @covered_demand() > (old self).covered_demand() + @settings.threshold
   }
 
   if @obstacle_to(move.lead) is some(obstacle) { fail obstacle }
@@ -180,6 +187,7 @@ export fn Mover.accept(edit self, move: Move) fails Obstacle {
 
   @send(move.lead)
   if move.backfill is some(backfill) { @send(backfill) }
+  proof coverage_follows(old self, self, move)
 }
 
 fn Mover.send(edit self, leg: Leg) {

@@ -55,6 +55,24 @@ spec fn is_based_at(status: Status, district: Int) -> Bool {
   }
 }
 
+// Whether the vehicle is available, and is in this district now.
+spec fn is_in(status: Status, district: Int) -> Bool {
+  match status {
+    :idle(here) => here == district
+    :driving(drive) => drive.district == district
+    :on_break(meal) => not meal.is_protected and meal.district == district
+    :on_call(_) | :off_duty => false
+  }
+}
+
+// Whether the leg's vehicle is driving to its post, and is still in the district that it was in.
+spec fn Mover.has_set_off(self, before: Mover, leg: Leg) -> Bool {
+  before.crews.get(leg.vehicle) is some(crew)
+    and @crews.get(leg.vehicle)?.status is some(:driving(drive))
+    and drive.destination == leg.post
+    and is_in(crew.status, drive.district)
+}
+
 spec fn Mover.is_fair(self, move: Move) -> Bool {
   @is_fair_leg(move.lead)
     and if move.backfill is some(backfill) {

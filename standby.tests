@@ -146,6 +146,14 @@ test "accepted moves close one gap after another" {
   expect mover.uncovered() == [0, 1, 5, 6]
 }
 
+test "an accepted vehicle sets off from where it is, whatever it was doing" {
+  var mover =
+    street([0, 0, 0, 0, 50], [0, 4], [each(Status.idle(1), driving(1, 0), meal(1, false))])
+  expect mover.accept_all() == [single(0, 4, 50)]
+  expect mover.status(0) == driving(1, 4)
+  expect mover.uncovered() == [3, 4]
+}
+
 test "a move can't be accepted once its crew is busy" {
   var mover = street([0, 0, 0, 50], [3], [:idle(0)])
   move = mover.propose() else panic("there's a gap")

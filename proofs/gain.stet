@@ -70,3 +70,19 @@ proof fn gain_splits(mover: Mover, move: Move) {
         - (if mover.depends_on(donor, d) { mover.missed(post, d) } else { 0 })
   }
 }
+
+// Once a move's vehicles have set off, covered demand is higher by at least the move's gain.
+proof fn coverage_follows(before: Mover, after: Mover, move: Move) {
+  require identical(after.town, before.town), after.settings == before.settings
+  require after.crews.size == before.crews.size
+  require every vehicle, crew in before.crews {
+    move.shifts(vehicle) or after.crews[vehicle] == crew
+  }
+
+  require after.has_set_off(before, move.lead)
+  require if move.backfill is some(leg) { after.has_set_off(before, leg) }
+  claim after.covered_demand() >= before.covered_demand() + before.gain_of(move)
+
+  prove every d: Int { after.is_held(d) == before.is_held_after(move, d) }
+  prove after.covered_demand() == before.covered_demand_after(move)
+}
