@@ -13,6 +13,7 @@ pub type Refusal =
 // Records a refusal, which lasts for `refusal_time` from now. It doesn't call back a vehicle that's
 // already on its way.
 export fn Mover.refuse(edit self, refusal: Refusal) fails BadInput {
+  claim succeeds == @knows_of(refusal)
   claim if succeeds { @refused_until[refusal] >= @now + @settings.refusal_time }
   claim identical(self, Mover { ..old self, refused_until: @refused_until })
 

@@ -6,6 +6,26 @@ spec fn is_available(status: Status) -> Bool {
   status is :idle(_) | :driving(_) or (status is :on_break(meal) and not meal.is_protected)
 }
 
+// Whether a map with this many districts has each one that the status names.
+spec fn fits_map(status: Status, size: Int) -> Bool {
+  match status {
+    :idle(district) => 0 <= district < size
+    :driving(drive) => 0 <= drive.district < size and 0 <= drive.destination < size
+    :on_break(meal) => 0 <= meal.district < size
+    :on_call(some(release)) => 0 <= release.district < size
+    :on_call(none) | :off_duty => true
+  }
+}
+
+// Whether the vehicle and the post that a refusal names exist.
+spec fn Mover.knows_of(self, refusal: Refusal) -> Bool {
+  match refusal {
+    :leg(leg) => 0 <= leg.vehicle < @crews.size and @town.posts.has(leg.post)
+    :vehicle(vehicle) => 0 <= vehicle < @crews.size
+    :post(post) => @town.posts.has(post)
+  }
+}
+
 spec fn Mover.can_drive(self, from: Int, to: Int, limit: Int) -> Bool {
   @town.travel.get(from * @town.demand.size + to) is some(time)
     and time != no_route

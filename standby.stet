@@ -67,6 +67,11 @@ export fn Mover.new(
   settings: Settings,
   now: Seconds,
 ) -> Mover fails BadInput {
+  claim succeeds
+    == (travel.size == demand.size * demand.size
+      and (every post in posts { 0 <= post < demand.size })
+      and every status in fleet { fits_map(status, demand.size) })
+
   claim if succeeds {
     result.town.demand == demand
       and result.town.travel == travel
@@ -127,6 +132,7 @@ export fn Mover.advance_to(edit self, now: Seconds) fails BadInput {
 
 // Records a change in what a vehicle is doing, or in where it is.
 export fn Mover.report(edit self, vehicle: VehicleId, status: Status) fails BadInput {
+  claim succeeds == (0 <= vehicle < @crews.size and fits_map(status, @town.demand.size))
   claim if succeeds { @crews[vehicle].status == status }
   claim @crews.size == old @crews.size
   claim every other, crew in old @crews { other == vehicle or @crews[other] == crew }
