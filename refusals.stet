@@ -14,7 +14,15 @@ pub type Refusal =
 // already on its way.
 export fn Mover.refuse(edit self, refusal: Refusal) fails BadInput {
   claim succeeds == @knows_of(refusal)
-  claim if succeeds { @refused_until[refusal] >= @now + @settings.refusal_time }
+  claim if succeeds {
+    @refused_until[refusal]
+      == max(@now + @settings.refusal_time, (old @refused_until).get(refusal) else 0)
+  }
+
+  claim every other: Refusal {
+    other == refusal or @refused_until.get(other) == (old @refused_until).get(other)
+  }
+
   claim identical(self, Mover { ..old self, refused_until: @refused_until })
 
   match refusal {

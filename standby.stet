@@ -3,7 +3,7 @@
 // A panic would abort the simulator.
 must not panic
 
-part coverage, moves, refusals, rules, proofs/gain
+part coverage, moves, refusals, rules, laws, proofs/gain
 
 import ./bad_input { BadInput }
 import ./crew { Crew }
@@ -79,6 +79,7 @@ export fn Mover.new(
       and result.crews.map(crew => crew.status) == fleet
       and result.settings == settings
       and result.now == now
+      and result.refused_until.is_empty()
   }
 
   town = Town.new(demand, travel, posts)

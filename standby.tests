@@ -346,6 +346,24 @@ test "refusing again never cuts a refusal short" {
   expect mover.propose() is none
 }
 
+test "a refusal keeps the length that was set when it was made" {
+  var mover = street([0, 0, 0, 50], [3], [:idle(0)])
+  mover.refuse(:post(3))
+  mover.set_settings(Settings { ..usual, refusal_time: each(u32(0), 9000) })
+  mover.advance_to(600)
+  expect mover.propose() is none
+  mover.advance_to(601)
+  expect mover.propose() == single(0, 3, 50)
+}
+
+test "a refusal that outlasts the clock's range doesn't wrap around" {
+  var mover = street([0, 0, 0, 50], [3], [:idle(0)])
+  mover.advance_to(u32.max_value() - 1)
+  mover.refuse(:post(3))
+  mover.advance_to(u32.max_value())
+  expect mover.propose() is none
+}
+
 test "a refusal applies to a chain's backfill too" {
   var mover = long_street()
   mover.refuse(each(Refusal.leg(Leg { vehicle: 0, post: 3 }), :vehicle(0), :post(3)))
