@@ -39,3 +39,39 @@ spec fn goes_against(leg: Leg, refusal: Refusal) -> Bool {
     :post(post) => leg.post == post
   }
 }
+
+// A crew that's just back from a call of more than `tired_after` isn't moved while a move by rested
+// crews is worth making. The mover that's returned is the one to ask for a proposal.
+pub fn long_calls_earn_a_rest(
+  mover: Mover,
+  vehicle: VehicleId,
+  release: Release?,
+  free_at: Seconds,
+  district: DistrictId,
+) -> Mover {
+  claim if succeeds
+      and free_at - mover.now > mover.settings.tired_after
+      and result.propose() is some(move)
+      and move.shifts(vehicle) {
+    every other: Move {
+      if result.is_worthwhile(other) { result.burden_of(other) > 0 }
+    }
+  }
+
+  var after = copy mover
+  after.report(vehicle, :on_call(release))
+  after.advance_to(free_at)
+  after.report(vehicle, :idle(district))
+  after
+}
+
+// A workload doesn't depend on how often the simulator sets the clock.
+pub fn ticks_add_up(mover: Mover, sooner: Seconds, later: Seconds, vehicle: VehicleId) -> Bool {
+  claim if mover.now <= sooner <= later { succeeds and result }
+
+  var in_two = copy mover, in_one = copy mover
+  in_two.advance_to(sooner)
+  in_two.advance_to(later)
+  in_one.advance_to(later)
+  in_two.workload(vehicle) == in_one.workload(vehicle)
+}

@@ -158,6 +158,7 @@ export fn Mover.accept(edit self, move: Move) fails Obstacle {
   claim succeeds == (old self).is_worthwhile(move)
   claim @crews.size == old @crews.size and identical(self, Mover { ..old self, crews: @crews })
   claim every vehicle, crew in old @crews { move.shifts(vehicle) or @crews[vehicle] == crew }
+  claim every vehicle, crew in old @crews { @crews[vehicle].workload == crew.workload }
 
   // Each vehicle is now driving to its post, and is still where it was.
   claim if succeeds { @has_set_off(old self, move.lead) }

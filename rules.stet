@@ -172,6 +172,12 @@ spec fn Mover.is_worthwhile(self, move: Move) -> Bool {
   @is_fair(move) and @gain_of(move) > @settings.threshold
 }
 
+// What a crew's workload should be after this many more seconds in the same status.
+spec fn workload_later(crew: Crew, elapsed: Int) -> Int {
+  if crew.status is :on_call(_) | :driving(_) { return crew.workload + elapsed }
+  if crew.status is :on_break(_) { max(crew.workload - elapsed, 0) } else { crew.workload }
+}
+
 spec fn Mover.burden_on(self, vehicle: Int) -> Int {
   crew = @crews.get(vehicle) else return 0
   if crew.workload > @settings.tired_after or crew.status is :on_break(_) { 1 } else { 0 }

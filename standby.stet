@@ -7,7 +7,7 @@ part coverage, moves, refusals, rules, laws, proofs/gain
 
 import ./bad_input { BadInput }
 import ./crew { Crew }
-import ./status { Drive, Status }
+import ./status { Drive, Release, Status }
 import ./town { Demand, DistrictId, Seconds, Town, no_route }
 
 // A vehicle's position in the fleet, from 0.
@@ -77,6 +77,7 @@ export fn Mover.new(
       and result.town.travel == travel
       and (every post: DistrictId { result.town.posts.has(post) == posts.has(post) })
       and result.crews.map(crew => crew.status) == fleet
+      and (every crew in result.crews { crew.workload == 0 })
       and result.settings == settings
       and result.now == now
       and result.refused_until.is_empty()
@@ -123,6 +124,12 @@ export fn Mover.advance_to(edit self, now: Seconds) fails BadInput {
   claim if succeeds { @now == now }
   claim @crews.size == old @crews.size
   claim every vehicle, crew in old @crews { @crews[vehicle].status == crew.status }
+  claim if succeeds {
+    every vehicle, crew in old @crews {
+      @crews[vehicle].workload == workload_later(crew, now - old @now)
+    }
+  }
+
   claim identical(self, Mover { ..old self, crews: @crews, now: @now })
 
   if now < @now { fail :clock_went_back }
@@ -135,6 +142,10 @@ export fn Mover.advance_to(edit self, now: Seconds) fails BadInput {
 export fn Mover.report(edit self, vehicle: VehicleId, status: Status) fails BadInput {
   claim succeeds == (0 <= vehicle < @crews.size and fits_map(status, @town.demand.size))
   claim if succeeds { @crews[vehicle].status == status }
+  claim if succeeds {
+    @crews[vehicle].workload == if status is :off_duty { 0 } else { (old @crews)[vehicle].workload }
+  }
+
   claim @crews.size == old @crews.size
   claim every other, crew in old @crews { other == vehicle or @crews[other] == crew }
   claim identical(self, Mover { ..old self, crews: @crews })
@@ -148,11 +159,19 @@ export fn Mover.report(edit self, vehicle: VehicleId, status: Status) fails BadI
 }
 
 // Returns what a vehicle is doing, or none if there's no such vehicle.
-export fn Mover.status(self, vehicle: VehicleId) -> Status? { @crews.get(vehicle)?.status }
+export fn Mover.status(self, vehicle: VehicleId) -> Status? {
+  claim if 0 <= vehicle < @crews.size { result == @crews[vehicle].status } else { result is none }
+
+  @crews.get(vehicle)?.status
+}
 
 // Returns the time that a crew has spent on calls and driving in this shift, less what its breaks
 // have made up, or none if there's no such vehicle.
-export fn Mover.workload(self, vehicle: VehicleId) -> Seconds? { @crews.get(vehicle)?.workload }
+export fn Mover.workload(self, vehicle: VehicleId) -> Seconds? {
+  claim if 0 <= vehicle < @crews.size { result == @crews[vehicle].workload } else { result is none }
+
+  @crews.get(vehicle)?.workload
+}
 
 fn Mover.vehicles(self) -> List<VehicleId> { List.filled_by(@crews.size, vehicle => vehicle) }
 

@@ -1,4 +1,4 @@
-import ./status { MealBreak, Release }
+import ./status { MealBreak }
 
 // On the street below, a vehicle covers its own district and the one on each side.
 const usual = Settings {
