@@ -43,6 +43,11 @@ export fn Mover.propose(self) -> Move? {
     if @is_worthwhile(other) { @is_as_good(result, other, @gain_of(other)) }
   }
 
+  // A tie goes to the fewest vehicles, then the least driving, and then the least workload.
+  claim every other: Move {
+    if @is_worthwhile(other) { @goes_before(result, other, @gain_of(other)) }
+  }
+
   // A crew on a call or a protected meal break is never moved.
   claim every vehicle, crew in @crews {
     if crew.status is :on_call(_) or (crew.status is :on_break(meal) and meal.is_protected) {
@@ -225,8 +230,8 @@ fn Mover.allows(self, leg: Leg) -> Bool { @obstacle_to(leg) is none }
 fn Mover.better(self, best: Move?, other: Move) -> Move {
   proved require @is_candidate(other), if best is some(move) { @is_candidate(move) }
   claim result == other or result == best
-  claim @is_as_good(result, other, other.gain)
-  claim if best is some(move) { @is_as_good(result, move, move.gain) }
+  claim @goes_before(result, other, other.gain)
+  claim if best is some(move) { @goes_before(result, move, move.gain) }
 
   if best is some(move) and @rank(move) <= @rank(other) { move } else { other }
 }
@@ -234,6 +239,8 @@ fn Mover.better(self, best: Move?, other: Move) -> Move {
 fn Mover.rank(self, move: Move) -> Rank {
   proved require @is_candidate(move)
   claim result.spared_crews == @burden_of(move) and result.forgone_gain == -move.gain
+  claim @tie_breaks(move)
+    == (result.vehicles, result.drive, result.workload, result.lead, result.post, result.last)
 
   var rank = Rank {
     forgone_gain: -move.gain,

@@ -196,6 +196,40 @@ spec fn Mover.is_as_good(self, best: Move?, other: Move, gain: Int) -> Bool {
       or (@burden_of(move) == @burden_of(other) and move.gain >= gain))
 }
 
+// How long the leg's vehicle would take to get to its post, from where it is now.
+spec fn Mover.drive_of(self, leg: Leg) -> Int {
+  crew = @crews.get(leg.vehicle) else return 0
+  from = match crew.status {
+    :idle(here) => here
+    :driving(drive) => drive.district
+    :on_break(meal) => meal.district
+    :on_call(_) | :off_duty => return 0
+  }
+
+  @town.travel.get(from * @town.demand.size + leg.post) else 0
+}
+
+spec fn Mover.workload_of(self, leg: Leg) -> Int { @crews.get(leg.vehicle)?.workload else 0 }
+
+// What settles a tie between two moves, in order of importance. Less is better.
+spec fn Mover.tie_breaks(self, move: Move) -> (Int, Int, Int, Int, Int, Int) {
+  lead = move.lead
+  if move.backfill is some(leg) {
+    drive = @drive_of(lead) + @drive_of(leg)
+    (2, drive, @workload_of(lead) + @workload_of(leg), lead.vehicle, lead.post, leg.vehicle)
+  } else {
+    (1, @drive_of(lead), @workload_of(lead), lead.vehicle, lead.post, lead.vehicle)
+  }
+}
+
+// Whether `best` is as good as `other`, and wins any tie with it.
+spec fn Mover.goes_before(self, best: Move?, other: Move, gain: Int) -> Bool {
+  @is_as_good(best, other, gain)
+    and if best is some(move) and @burden_of(move) == @burden_of(other) and move.gain == gain {
+      @tie_breaks(move) <= @tie_breaks(other)
+    }
+}
+
 // No proposal leaves the town worse off. Covered demand does rise by more than the threshold.
 pub proof fn proposals_raise_coverage(mover: Mover) {
   claim if mover.propose() is some(move) {

@@ -50,7 +50,7 @@ spec fn Mover.is_candidate(self, move: Move) -> Bool {
 // Whether the search may pass over `other`, given the best that it has found.
 spec fn Mover.rules_out(self, best: Move?, other: Move) -> Bool {
   if @is_fair(other) and @quick_gain(other) > @settings.threshold {
-    @is_as_good(best, other, @quick_gain(other))
+    @goes_before(best, other, @quick_gain(other))
   }
 }
 
