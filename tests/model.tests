@@ -140,8 +140,10 @@ fn small_numbers(edit rng: random.Rng, count: Size, limit: Int) -> List<u32> {
   List.filled_by(count, _ => u32(rng.below(limit)))
 }
 
+// A large town has more closed roads, or its large fleet would never leave a gap.
 fn random_travel(edit rng: random.Rng, size: Size) -> List<u32> {
-  small_numbers(edit rng, size * size, 9).map(time => if time == 8 { no_route } else { time })
+  small_numbers(edit rng, size * size, max(9, size))
+    .map(time => if time >= 8 { no_route } else { time })
 }
 
 fn random_settings(edit rng: random.Rng) -> Settings {
@@ -168,14 +170,22 @@ fn random_status(edit rng: random.Rng, size: Size, now: Int) -> Status {
   }
 }
 
-fn random_model(edit rng: random.Rng) -> Model {
+fn small_model(edit rng: random.Rng) -> Model {
   size = 1 + rng.below(9)
-  vehicles = 1 + rng.below(6)
+  random_model(edit rng, size, 1 + rng.below(6), 2 * size)
+}
+
+// It has few posts, since the model tries every pair of legs.
+fn large_model(edit rng: random.Rng) -> Model {
+  random_model(edit rng, 30 + rng.below(20), 25 + rng.below(45), 4)
+}
+
+fn random_model(edit rng: random.Rng, size: Size, vehicles: Size, most_posts: Size) -> Model {
   Model {
     demand: small_numbers(edit rng, size, 6),
     travel: random_travel(edit rng, size),
     // These are out of order, and may repeat.
-    posts: List.filled_by(1 + rng.below(2 * size), _ => rng.below(size)),
+    posts: List.filled_by(1 + rng.below(most_posts), _ => rng.below(size)),
     fleet: List.filled_by(vehicles, _ => random_status(edit rng, size, 0)),
     workloads: List.filled(vehicles, 0),
     settings: random_settings(edit rng),
@@ -228,8 +238,8 @@ fn take_step(edit rng: random.Rng, edit model: Model, edit mover: Mover, proposa
 }
 
 // Returns the proposals that came up.
-fn compare_exercise(seed: Int) -> List<Move> {
-  var rng = random.new(seed), model = random_model(edit rng), proposals = List<Move>()
+fn compare_exercise(seed: Int, make_model: fn(edit random.Rng) -> Model) -> List<Move> {
+  var rng = random.new(seed), model = make_model(edit rng), proposals = List<Move>()
   var mover = Mover.new(model.demand, model.travel, model.posts, model.fleet, model.settings, 0)
   for _ in 0..40 {
     for vehicle, status in model.fleet {
@@ -247,10 +257,18 @@ fn compare_exercise(seed: Int) -> List<Move> {
   proposals
 }
 
-test "the library agrees with the model in any exercise" (seed: Int) { _ = compare_exercise(seed) }
+test "the library agrees with the model in any exercise" (seed: Int) {
+  _ = compare_exercise(seed, small_model)
+}
 
 test "it agrees in a fixed set of exercises, which has plenty of single moves and chains" {
-  proposals = indexes(600).flat_map(seed => compare_exercise(seed))
+  proposals = indexes(600).flat_map(seed => compare_exercise(seed, small_model))
   expect proposals.count(move => move.backfill is none) > 1000
   expect proposals.count(move => move.backfill is not none) > 100
+}
+
+test "it agrees on fleets of 25 to 69, and moves the later vehicles too" {
+  proposals = indexes(12).flat_map(seed => compare_exercise(seed, large_model))
+  expect proposals.count(move => move.lead.vehicle > 20) > 20
+  expect proposals.any(move => move.backfill is not none)
 }
