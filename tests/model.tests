@@ -2,7 +2,8 @@
 // tries every move, and judges each by comparing the whole town before and after.
 
 import random
-import /standby { Leg, Move, Mover, Refusal, Settings }
+import /bad_input { BadInput }
+import /standby { Leg, Move, Mover, Obstacle, Refusal, Settings }
 import /status { Drive, MealBreak, Release, Status }
 import /town { no_route }
 
@@ -76,25 +77,46 @@ fn Model.gain(self, legs: [Leg]) -> Int {
   gain
 }
 
-fn Model.may_drive(self, leg: Leg) -> Bool {
-  (from, base) = whereabouts(@fleet[leg.vehicle]) else return false
-  is_refused = @refusals.any(
+fn Model.is_refused(self, leg: Leg) -> Bool {
+  @refusals.any(
     ((refusal, until)) => @now <= until and match refusal {
       :leg(refused) => refused == leg
       :vehicle(vehicle) => vehicle == leg.vehicle
       :post(post) => post == leg.post
     }
   )
+}
 
-  base != leg.post and @time(from, leg.post) <= @settings.max_drive and not is_refused
+fn Model.may_drive(self, leg: Leg) -> Bool {
+  (from, base) = whereabouts(@fleet[leg.vehicle]) else return false
+  base != leg.post and @time(from, leg.post) <= @settings.max_drive and not @is_refused(leg)
+}
+
+fn Model.joins_up(self, legs: [Leg]) -> Bool {
+  [lead, backfill] = legs else return true
+  whereabouts(@fleet[lead.vehicle])?.1 == backfill.post
+}
+
+fn Model.is_allowed(self, legs: [Leg]) -> Bool {
+  @joins_up(legs) and legs.all(leg => @may_drive(leg))
 }
 
 fn Model.is_worthwhile(self, legs: [Leg]) -> Bool {
-  if legs is [lead, backfill] and whereabouts(@fleet[lead.vehicle])?.1 != backfill.post {
-    return false
-  }
+  @is_allowed(legs) and @gain(legs) > @settings.threshold
+}
 
-  legs.all(leg => @may_drive(leg)) and @gain(legs) > @settings.threshold
+// Whether this obstacle really is in the move's way. There may be several.
+fn Model.has_obstacle(self, legs: [Leg], obstacle: Obstacle) -> Bool {
+  match obstacle {
+    :not_a_move =>
+      not @joins_up(legs) or legs.any(leg => whereabouts(@fleet[leg.vehicle])?.1 == leg.post)
+    :unavailable(vehicle) =>
+      legs.any(leg => leg.vehicle == vehicle) and whereabouts(@fleet[vehicle]) is none
+    :too_far(vehicle) =>
+      legs.any(leg => leg.vehicle == vehicle and @time(@start(leg), leg.post) > @settings.max_drive)
+    :refused(leg) => legs.has(leg) and @is_refused(leg)
+    :too_little_gain => @is_allowed(legs) and @gain(legs) <= @settings.threshold
+  }
 }
 
 fn Model.every_move(self) -> List<List<Leg>> {
@@ -202,7 +224,8 @@ fn take_step(edit rng: random.Rng, edit model: Model, edit mover: Mover, proposa
       was_accepted = {
         mover.accept(as_move(legs, 0))
         true
-      } catch _ {
+      } catch obstacle {
+        expect model.has_obstacle(legs, obstacle)
         false
       }
 
@@ -237,11 +260,66 @@ fn take_step(edit rng: random.Rng, edit model: Model, edit mover: Mover, proposa
   }
 }
 
+// Makes one call with a bad number in it. The model isn't told, so the two go on agreeing only if
+// the call has changed nothing.
+fn make_mistake(edit rng: random.Rng, model: Model, edit mover: Mover) {
+  size = model.demand.size
+  vehicle = rng.below(model.fleet.size)
+  post = model.posts[0]
+  no_vehicle = [-1, model.fleet.size, Int.min_value(), Int.max_value()][rng.below(4)]
+  nowhere = [-1, size, Int.min_value(), Int.max_value()][rng.below(4)]
+  no_post = rng.choice(indexes(size).filter(district => not model.posts.has(district)) + [nowhere])
+    else panic("it isn't empty")
+  off_by = [-1, 1][rng.below(2)]
+  match rng.below(8) {
+    0 => expect mover.set_demand(
+      List.filled(size + off_by, u32(1))
+    ) fails BadInput.wrong_demand_count
+    1 => expect mover.set_travel(
+      List.filled(size * size + off_by, u32(1))
+    ) fails BadInput.wrong_travel_count
+    2 => if model.now > 0 {
+      expect mover.advance_to(u32(rng.below(model.now))) fails :clock_went_back
+    }
+    3 => expect mover.report(no_vehicle, :off_duty) fails BadInput.unknown_vehicle(no_vehicle)
+    4 => {
+      status = [
+        Status.idle(nowhere),
+        :driving(Drive { district: nowhere, destination: post }),
+        :driving(Drive { district: post, destination: nowhere }),
+        :on_break(MealBreak { district: nowhere, is_protected: rng.chance(0.5), ends_at: 0 }),
+        :on_call(Release { district: nowhere, at: 0 }),
+      ][rng.below(5)]
+
+      expect mover.report(vehicle, status) fails BadInput.unknown_district(nowhere)
+    }
+    5 => {
+      refusal = [Refusal.vehicle(no_vehicle), :leg(Leg { vehicle: no_vehicle, post })][rng.below(2)]
+      expect mover.refuse(refusal) fails BadInput.unknown_vehicle(no_vehicle)
+    }
+    6 => {
+      refusal = [Refusal.post(no_post), :leg(Leg { vehicle, post: no_post })][rng.below(2)]
+      expect mover.refuse(refusal) fails BadInput.unknown_post(no_post)
+    }
+    else => {
+      bad = [Leg { vehicle: no_vehicle, post }, Leg { vehicle, post: no_post }][rng.below(2)]
+      expect mover.accept(as_move([bad], 0)) fails :not_a_move
+      if mover.propose() is some(move) {
+        expect mover.accept(as_move([move.lead, bad], 0)) fails :not_a_move
+      }
+    }
+  }
+}
+
 // Returns the proposals that came up.
 fn compare_exercise(seed: Int, make_model: fn(edit random.Rng) -> Model) -> List<Move> {
   var rng = random.new(seed), model = make_model(edit rng), proposals = List<Move>()
   var mover = Mover.new(model.demand, model.travel, model.posts, model.fleet, model.settings, 0)
+
+  // Mistakes have their own numbers, so that adding a kind doesn't change the fixed exercises.
+  var slips = random.new(~seed)
   for _ in 0..40 {
+    make_mistake(edit slips, model, edit mover)
     for vehicle, status in model.fleet {
       expect mover.status(vehicle) == status
       expect mover.workload(vehicle) == u32(model.workloads[vehicle])
