@@ -90,6 +90,25 @@ static void a_refusal_brings_another_proposal(void) {
   standby_drop_Mover(&mover);
 }
 
+static void updates_and_the_clock_reach_the_library(void) {
+  standby_Mover mover = street();
+  EXPECT(standby_Mover_report(&mover, 2, &on_call).kind == OK);
+  EXPECT(standby_Mover_advance_to(&mover, 70).kind == OK);
+  EXPECT(standby_Mover_workload(&mover, 2).is_some && standby_Mover_workload(&mover, 2).value == 70);
+  EXPECT(!standby_Mover_workload(&mover, 3).is_some);
+
+  uint32_t demand[DISTRICTS] = {1, 1, 5, 5, 5, 20, 30};
+  EXPECT(standby_Mover_set_demand(&mover, (standby_U32Slice){demand, DISTRICTS}).kind == OK);
+  standby_MoveOrNone move = standby_Mover_propose(&mover);
+  EXPECT(move.is_some && move.value.gain == 48);
+
+  standby_Settings strict = settings;
+  strict.threshold = 48;
+  standby_Mover_set_settings(&mover, &strict);
+  EXPECT(!standby_Mover_propose(&mover).is_some);
+  standby_drop_Mover(&mover);
+}
+
 static void bad_numbers_come_back_as_failures(void) {
   standby_Mover mover = street();
   standby_NothingOrBadInput result = standby_Mover_report(&mover, INT64_MIN, &on_call);
@@ -112,11 +131,22 @@ static void bad_numbers_come_back_as_failures(void) {
   standby_drop_Mover(&mover);
 }
 
+// The compiler can't stop C from making up a `kind`. The call stops, and its mover is lost.
+static void a_bad_kind_stops_the_call(void) {
+  standby_Mover first = street(), second = street();
+  standby_Status status = {.kind = 99};
+  standby_Refusal refusal = {.kind = 99};
+  EXPECT(standby_TRY(NULL, standby_Mover_report(&first, 0, &status)) == standby_PANICKED);
+  EXPECT(standby_TRY(NULL, standby_Mover_refuse(&second, &refusal)) == standby_PANICKED);
+}
+
 int main(void) {
   a_call_leaves_a_gap();
   a_chain_is_proposed_and_accepted();
   a_stale_move_is_turned_down();
   a_refusal_brings_another_proposal();
+  updates_and_the_clock_reach_the_library();
   bad_numbers_come_back_as_failures();
+  a_bad_kind_stops_the_call();
   puts("The C tests passed.");
 }

@@ -1,11 +1,12 @@
-// Times the library on a city far larger than a training map, from a full fleet to an empty one.
+// Times the library on a city far larger than a training map, from a full fleet to an empty one,
+// and checks its uncovered list against the test's own record of where each vehicle is.
 #include <stdio.h>
 #include <stdlib.h>
 #include <time.h>
 
 #include "standby.h"
 
-enum { SIDE = 70, DISTRICTS = SIDE * SIDE, POSTS = 200, VEHICLES = 400 };
+enum { SIDE = 70, DISTRICTS = SIDE * SIDE, POSTS = 200, VEHICLES = 400, RESPONSE_TIME = 480 };
 
 // This is many times what a call takes, so only a change in how the work grows would pass it.
 static const double limit_ms = 2000;
@@ -18,27 +19,50 @@ static void expect(bool is_true, const char *what) {
 
 static double cpu_ms(void) { return 1000.0 * clock() / CLOCKS_PER_SEC; }
 
+// Nobody reports any progress, so a vehicle stays in this district until it's called away.
+static int64_t position[VEHICLES];
+
+static uint32_t travel_time(int a, int b) {
+  return 60 * (abs(a % SIDE - b % SIDE) + abs(a / SIDE - b / SIDE));
+}
+
 static standby_Mover city(uint32_t max_drive) {
   static uint32_t demand[DISTRICTS], travel[DISTRICTS * DISTRICTS];
   for (int a = 0; a < DISTRICTS; a++) {
     demand[a] = UINT32_MAX - a;
-    for (int b = 0; b < DISTRICTS; b++)
-      travel[a * DISTRICTS + b] = 60 * (abs(a % SIDE - b % SIDE) + abs(a / SIDE - b / SIDE));
+    for (int b = 0; b < DISTRICTS; b++) travel[a * DISTRICTS + b] = travel_time(a, b);
   }
 
   int64_t posts[POSTS];
   standby_Status fleet[VEHICLES];
   for (int post = 0; post < POSTS; post++) posts[post] = post * DISTRICTS / POSTS + post * 7 % 24;
-  for (int vehicle = 0; vehicle < VEHICLES; vehicle++)
-    fleet[vehicle] =
-        (standby_Status){.kind = standby_Status_idle, .idle = posts[vehicle * POSTS / VEHICLES]};
+  for (int vehicle = 0; vehicle < VEHICLES; vehicle++) {
+    position[vehicle] = posts[vehicle * POSTS / VEHICLES];
+    fleet[vehicle] = (standby_Status){.kind = standby_Status_idle, .idle = position[vehicle]};
+  }
 
-  standby_Settings settings = {.response_time = 480, .max_drive = max_drive};
+  standby_Settings settings = {.response_time = RESPONSE_TIME, .max_drive = max_drive};
   standby_MoverOrBadInput made = standby_Mover_new(
       (standby_U32Slice){demand, DISTRICTS}, (standby_U32Slice){travel, DISTRICTS * DISTRICTS},
       (standby_IntSlice){posts, POSTS}, (standby_StatusSlice){fleet, VEHICLES}, &settings, 0);
   expect(made.kind == standby_MoverOrBadInput_ok, "the city is accepted");
   return made.ok;
+}
+
+// The vehicles before `first_free` are on calls.
+static void check_uncovered(const standby_Mover *mover, int first_free) {
+  standby_IntList uncovered = standby_Mover_uncovered(mover);
+  int64_t count = 0, size = uncovered.size;
+  for (int district = 0; district < DISTRICTS; district++) {
+    bool is_covered = false;
+    for (int vehicle = first_free; vehicle < VEHICLES; vehicle++)
+      is_covered |= travel_time(position[vehicle], district) <= RESPONSE_TIME;
+    if (is_covered) continue;
+    expect(count < size && uncovered.data[count++] == district, "an uncovered district is listed");
+  }
+
+  expect(count == size, "no other district is listed");
+  standby_drop_IntList(&uncovered);
 }
 
 // Calls the vehicles away from the north, a quarter at a time, and takes every move proposed.
@@ -48,7 +72,8 @@ static void drain(uint32_t max_drive) {
   double slowest = 0;
   int moves = 0;
   for (int vehicle = 0; vehicle < VEHICLES; vehicle++) {
-    standby_Mover_report(&mover, vehicle, &on_call);
+    standby_NothingOrBadInput reported = standby_Mover_report(&mover, vehicle, &on_call);
+    expect(reported.kind == standby_NothingOrBadInput_ok, "a call is recorded");
     if ((vehicle + 1) % (VEHICLES / 4) != 0) continue;
 
     for (;; moves++) {
@@ -57,9 +82,14 @@ static void drain(uint32_t max_drive) {
       double took = cpu_ms() - start;
       if (took > slowest) slowest = took;
       if (!move.is_some) break;
+      standby_LegOrNone backfill = move.value.backfill;
+      expect(move.value.lead.vehicle > vehicle && (!backfill.is_some || backfill.value.vehicle > vehicle),
+             "no crew on a call is moved");
       standby_NothingOrObstacle result = standby_Mover_accept(&mover, &move.value);
       expect(result.kind == standby_NothingOrObstacle_ok, "a fresh proposal is accepted");
     }
+
+    check_uncovered(&mover, vehicle + 1);
   }
 
   standby_IntList uncovered = standby_Mover_uncovered(&mover);
