@@ -161,6 +161,7 @@ fn Mover.best_route(
 // passes, nothing changes.
 export fn Mover.accept(edit self, move: Move) fails Obstacle {
   claim succeeds == (old self).is_worthwhile(move)
+  claim if fails { identical(self, old self) }
   claim @crews.size == old @crews.size and identical(self, Mover { ..old self, crews: @crews })
   claim every vehicle, crew in old @crews { move.shifts(vehicle) or @crews[vehicle] == crew }
   claim every vehicle, crew in old @crews { @crews[vehicle].workload == crew.workload }

@@ -14,6 +14,7 @@ pub type Refusal =
 // already on its way.
 export fn Mover.refuse(edit self, refusal: Refusal) fails BadInput {
   claim succeeds == @knows_of(refusal)
+  claim if fails { identical(self, old self) }
   claim if succeeds {
     @refused_until[refusal]
       == max(@now + @settings.refusal_time, (old @refused_until).get(refusal) else 0)

@@ -29,6 +29,11 @@ pub data Settings {
 }
 
 // All that the library knows of one exercise.
+//
+// The C header lists the three `every pub method` claims below as "not proved", as it does any
+// claim of that form. They are proved, as `stet prove --list-claims` shows. They also follow from
+// each method's own claims, which the header lists as proved, and are here to bind methods added
+// later.
 pub type Mover {
   town: Town,
   settings: Settings,
@@ -94,6 +99,7 @@ export fn Mover.new(
 // Replaces the expected demand, as when the evening begins.
 export fn Mover.set_demand(edit self, demand: [Demand]) fails BadInput {
   claim succeeds == (demand.size == old @town.demand.size)
+  claim if fails { identical(self, old self) }
   claim if succeeds { @town.demand == demand and @town.travel == old @town.travel }
   claim identical(@town.posts, old @town.posts)
     and identical(self, Mover { ..old self, town: @town })
@@ -104,6 +110,7 @@ export fn Mover.set_demand(edit self, demand: [Demand]) fails BadInput {
 // Replaces the travel times, as when a bridge closes.
 export fn Mover.set_travel(edit self, travel: [Seconds]) fails BadInput {
   claim succeeds == (travel.size == old @town.travel.size)
+  claim if fails { identical(self, old self) }
   claim if succeeds { @town.travel == travel and @town.demand == old @town.demand }
   claim identical(@town.posts, old @town.posts)
     and identical(self, Mover { ..old self, town: @town })
@@ -121,6 +128,7 @@ export fn Mover.set_settings(edit self, settings: Settings) {
 // call or a break lasts until its end is reported.
 export fn Mover.advance_to(edit self, now: Seconds) fails BadInput {
   claim succeeds == (now >= old @now)
+  claim if fails { identical(self, old self) }
   claim if succeeds { @now == now }
   claim @crews.size == old @crews.size
   claim every vehicle, crew in old @crews { @crews[vehicle].status == crew.status }
@@ -141,6 +149,7 @@ export fn Mover.advance_to(edit self, now: Seconds) fails BadInput {
 // Records a change in what a vehicle is doing, or in where it is.
 export fn Mover.report(edit self, vehicle: VehicleId, status: Status) fails BadInput {
   claim succeeds == (0 <= vehicle < @crews.size and fits_map(status, @town.demand.size))
+  claim if fails { identical(self, old self) }
   claim if succeeds { @crews[vehicle].status == status }
   claim if succeeds {
     @crews[vehicle].workload == if status is :off_duty { 0 } else { (old @crews)[vehicle].workload }
