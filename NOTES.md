@@ -16,10 +16,13 @@
 2. A move is proposed only when its gain in covered demand passes the threshold. So no move leaves
    the town worse covered, and vehicles are never shuffled in circles.
 3. The uncovered list names exactly the districts that no available vehicle can reach in time.
-4. What the dispatcher has refused isn't proposed again while the refusal lasts.
+4. What the dispatcher has refused isn't proposed again while the refusal lasts. A refusal lapses on
+   time, and rules out only what the dispatcher named.
 5. A tired crew is left alone while rested crews have a move worth making.
 6. A gap isn't left open when an allowed move is worth making.
 7. A bad number from the simulator is refused, changes nothing, and doesn't crash it.
+8. Valid input is never turned away, and an update changes only what it's about.
+9. Accepting a move doesn't change where any vehicle is. Only the simulator's report does.
 
 ## Other rules that a user would notice
 - Every limit includes its last second: `response_time`, `max_drive`, `lookahead` and `refusal_time`.

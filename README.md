@@ -72,28 +72,61 @@ crew that's about to be free. [NOTES.md](NOTES.md) has the finer rules.
 
 ## What's proved
 
-These hold for every map, fleet and order of calls. [rules.stet](rules.stet) defines their terms.
+These hold for every map, fleet and order of calls. [rules.stet](rules.stet) defines their terms, and
+[laws.stet](laws.stet) has the rules about several calls in a row.
 
+**Proposals and the uncovered list**
 - A crew on a call, on a protected break or off duty is never in a proposed or accepted move. Only
   `report` changes its status.
-- A proposal's gain is exactly as defined above, and is more than the threshold. Once the vehicles
-  have arrived, covered demand is higher by more than the threshold than it would have been.
+- A proposal's gain is exactly as defined above, and is more than the threshold.
 - The uncovered list has exactly the districts that no available vehicle can reach in time.
-- No drive is longer than `max_drive`, or goes against a refusal that's in force. A refusal that's
-  been recorded is never cut short.
+- No drive in a move is longer than `max_drive`, or goes against a refusal that's in force.
 - If any allowed move passes the threshold, one is proposed. No other disturbs fewer crews that are
-  tired or at a meal, or as few for a greater gain.
-- `accept` succeeds exactly when the move is allowed and passes the threshold. It then sends each of
-  the move's vehicles to its post, and touches no other.
+  tired or at a meal, or as few for a greater gain. Ties are broken in the order that NOTES.md gives.
+
+**Accepting and refusing**
+- `accept` succeeds exactly when the move is allowed and passes the threshold. Each of its vehicles
+  is then driving to its post from where it was, so accepting doesn't change the uncovered list.
+  No other vehicle is touched.
+- An accepted move raises the demand that will be covered, once every drive has ended, by more than
+  the threshold.
+- A refusal lasts for the `refusal_time` that was set when it was made, and then lapses. Repeating it
+  never cuts it short. It rules out only what it names, and only `refuse` makes or extends one.
+
+**The library's record of the exercise**
+- `new` and each update succeed exactly when their input is valid: the sizes fit, the vehicles, posts
+  and districts exist, and the clock doesn't go back.
+- They store what they're given, and no call changes anything but its own part. For example, only
+  `set_settings` changes the settings, and nothing changes the posts or the size of the fleet.
+- A workload starts at 0, grows on calls and drives, shrinks on breaks and is cleared by going off
+  duty. Nothing else changes it, and it doesn't depend on how often the clock is set. `status` and
+  `workload` return what's stored.
 - A call that fails changes nothing, and no call can overflow or index out of range.
+
+**If `standby.h` seems to disagree,** believe this list. The released header puts the three claims that
+begin `every pub method` under "not proved", as Stet does with any claim of that form.
+`stet prove --list-claims` shows each of them proved, method by method, and a release fails if one
+isn't. Nothing above rests on them alone, since they follow from the functions' own claims, which the
+header lists as proved.
+
+### Where the proofs stop
+
+They're about the Stet source. The compiler and the code that passes values to and from C aren't
+proved. The library believes the simulator's times, demand and reports, so a crew whose call hasn't
+been reported can still be moved. "Allowed" moves have one vehicle or a chain of two, and each is
+judged alone, so a longer chain or a different order of moves might do better.
+
+The caller has to pass true sizes, and not use a mover on one thread while another changes it.
 
 ## What's only tested
 
-How a workload adds up, how ties are broken, when a refusal lapses, which error a bad input gets, and
-where an accepted vehicle starts from. The library is compared with a plain model in random exercises,
-and called from C by the programs in hosts/c/. On a city of 4,900 districts, 200 posts and 400
-vehicles, the slowest proposal took about a tenth of a second.
+- Which error a bad input gets, and which obstacle a move that can't be accepted gets. Random exercises
+  check those as they compare the library with a plain model, on small fleets and on ones of dozens.
+- Calls from C, by the programs in hosts/c/.
+- Speed. On a city of 4,900 districts, 200 posts and 400 vehicles, the slowest proposal took about a
+  tenth of a second.
 
-A status or refusal whose `kind` isn't one of the header's is caught at run time, and aborts the
-process, as running out of memory does, unless the call is inside `standby_TRY`. The caller has to
-pass true sizes, and not use a mover on one thread while another changes it.
+## What's checked at run time
+
+A status or refusal whose `kind` isn't one of the header's aborts the process, as running out of memory
+does. Inside `standby_TRY` the process carries on, but the mover that the call was changing is lost.
