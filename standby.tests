@@ -219,6 +219,43 @@ test "a chain's legs have to join up" {
   expect mover.accept(chain((1, 6), (0, 3), 49)) fails :not_a_move
 }
 
+// Closes the street between this district and the one before it.
+fn Mover.close_bridge(edit self, bridge: DistrictId) {
+  size = @town.size()
+  travel = List.filled_by(size * size, at => {
+    if (at / size < bridge) == (at % size < bridge) { @town.travel[at] } else { no_route }
+  })
+
+  @set_travel(travel)
+}
+
+test "another vehicle is sent when a closed road cuts off the first" {
+  var mover = street([0, 0, 0, 0, 1000, 0, 0, 0, 0], [4], [:idle(1), :idle(8)])
+  expect mover.accept_all() == [single(0, 4, 1000)]
+  mover.close_bridge(3)
+  expect mover.accept_all() == [single(1, 4, 1000)]
+}
+
+test "a district isn't abandoned to a vehicle that can't get there" {
+  var mover = street([0, 0, 0, 0, 1000, 0, 0, 0, 11], [4, 8], [driving(1, 4), :idle(4)])
+  move = mover.propose() else panic("vehicle 1 is about to be relieved")
+  mover.close_bridge(3)
+  expect mover.propose() is none
+  expect mover.accept(move) fails :too_little_gain
+}
+
+test "what a vehicle that's cut off covers is neither a gap nor free to give up" {
+  var mover = street([0, 0, 0, 1000, 0, 0, 11], [0, each(4, 6)], [driving(3, 0)])
+  mover.close_bridge(2)
+  expect mover.propose() is none
+}
+
+test "a chain takes over where a vehicle is cut off, and not where it was going" {
+  var mover = street([0, 0, 0, 0, 0, 90, 0, 0, 50], [0, 5, 8], [:idle(2), driving(5, 0)])
+  mover.close_bridge(1)
+  expect mover.accept_all() == [chain((1, 8), (0, 5), 50)]
+}
+
 test "a gap is left to a crew that's about to be free, until that crew is overdue" {
   var mover = street([0, 0, 0, 50], [3], [:idle(0), each(call_until(1000, 3), meal(3, true, 1000))])
   for (now, is_waiting) in [(699, false), (700, true), (1000, true), (1001, false)] {
