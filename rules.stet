@@ -58,18 +58,24 @@ spec fn Mover.is_fair_leg(self, leg: Leg) -> Bool {
   0 <= leg.vehicle < @crews.size
     and is_available(@crews[leg.vehicle].status)
     and @town.posts.has(leg.post)
-    and not is_based_at(@crews[leg.vehicle].status, leg.post)
+    and not @is_based_at(@crews[leg.vehicle].status, leg.post)
     and @can_get_to(@crews[leg.vehicle].status, leg.post, @settings.max_drive)
     and not @is_heeding(:leg(leg))
     and not @is_heeding(:vehicle(leg.vehicle))
     and not @is_heeding(:post(leg.post))
 }
 
-// Whether the vehicle is available, and is staying in this district or driving to it.
-spec fn is_based_at(status: Status, district: Int) -> Bool {
+// Where a drive will leave its vehicle. No length of time gets it past a closed road.
+spec fn Mover.end_of(self, drive: Drive) -> Int {
+  is_open = @can_drive(drive.district, drive.destination, u32.max_value())
+  if is_open { drive.destination } else { drive.district }
+}
+
+// Whether the vehicle is available, and will end up in this district.
+spec fn Mover.is_based_at(self, status: Status, district: Int) -> Bool {
   match status {
     :idle(here) => here == district
-    :driving(drive) => drive.destination == district
+    :driving(drive) => @end_of(drive) == district
     :on_break(meal) => not meal.is_protected and meal.district == district
     :on_call(_) | :off_duty => false
   }
@@ -96,7 +102,7 @@ spec fn Mover.has_set_off(self, before: Mover, leg: Leg) -> Bool {
 spec fn Mover.is_fair(self, move: Move) -> Bool {
   @is_fair_leg(move.lead)
     and if move.backfill is some(backfill) {
-      @is_fair_leg(backfill) and is_based_at(@crews[move.lead.vehicle].status, backfill.post)
+      @is_fair_leg(backfill) and @is_based_at(@crews[move.lead.vehicle].status, backfill.post)
     }
 }
 
@@ -108,7 +114,7 @@ spec fn Move.shifts(self, vehicle: Int) -> Bool {
 spec fn Mover.holds(self, status: Status, district: Int) -> Bool {
   match status {
     :idle(here) => @can_drive(here, district, @settings.response_time)
-    :driving(drive) => @can_drive(drive.destination, district, @settings.response_time)
+    :driving(drive) => @can_drive(@end_of(drive), district, @settings.response_time)
     :on_break(meal) =>
       not meal.is_protected and @can_drive(meal.district, district, @settings.response_time)
     :on_call(_) | :off_duty => false
@@ -147,7 +153,7 @@ spec fn Mover.demand_if(self, district: Int, condition: Bool) -> Int {
   if condition and 0 <= district < @town.demand.size { @town.demand[district] } else { 0 }
 }
 
-// The demand that's covered once every vehicle has finished its drive.
+// The demand that's covered once every vehicle has driven as far as it can.
 spec fn Mover.covered_demand(self) -> Int {
   @all_districts().sum(district => @demand_if(district, @is_held(district)))
 }

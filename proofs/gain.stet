@@ -73,6 +73,7 @@ proof fn gain_splits(mover: Mover, move: Move) {
 
 // Once a move's vehicles have set off, covered demand is higher by at least the move's gain.
 proof fn coverage_follows(before: Mover, after: Mover, move: Move) {
+  require before.is_fair(move)
   require identical(after.town, before.town), after.settings == before.settings
   require after.crews.size == before.crews.size
   require every vehicle, crew in before.crews {

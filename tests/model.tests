@@ -7,6 +7,9 @@ import /standby { Leg, Move, Mover, Obstacle, Refusal, Settings }
 import /status { Drive, MealBreak, Release, Status }
 import /town { no_route }
 
+// The length of a trip that has no route.
+const never_arrives = 1 << 40
+
 data Model {
   demand: List<u32>,
   travel: List<u32>,
@@ -22,18 +25,19 @@ data Model {
 fn indexes(size: Size) -> List<Int> { List.filled_by(size, at => at) }
 
 // Where an available vehicle is, and where it will end up.
-fn whereabouts(status: Status) -> (Int, Int)? {
+fn Model.whereabouts(self, status: Status) -> (Int, Int)? {
   match status {
     :idle(district) | :on_break(MealBreak { district, is_protected: false, .. }) =>
       (district, district)
-    :driving(Drive { district, destination }) => (district, destination)
+    :driving(Drive { district, destination }) =>
+      (district, if @time(district, destination) == never_arrives { district } else { destination })
     else => none
   }
 }
 
 fn Model.time(self, from: Int, to: Int) -> Int {
   time = @travel[from * @demand.size + to]
-  if time == no_route { 1 << 40 } else { time }
+  if time == no_route { never_arrives } else { time }
 }
 
 fn Model.covers(self, starts: [Int], district: Int) -> Bool {
@@ -41,7 +45,7 @@ fn Model.covers(self, starts: [Int], district: Int) -> Bool {
 }
 
 fn Model.uncovered(self) -> List<Int> {
-  starts = @fleet.filter_map(status => whereabouts(status)?.0)
+  starts = @fleet.filter_map(status => @whereabouts(status)?.0)
   indexes(@demand.size).filter(district => not @covers(starts, district))
 }
 
@@ -54,7 +58,7 @@ fn Model.returning(self) -> List<Int> {
   })
 }
 
-fn Model.start(self, leg: Leg) -> Int { whereabouts(@fleet[leg.vehicle])?.0 else panic("busy") }
+fn Model.start(self, leg: Leg) -> Int { @whereabouts(@fleet[leg.vehicle])?.0 else panic("busy") }
 
 fn Model.fleet_after(self, legs: [Leg]) -> List<Status> {
   var fleet = @fleet
@@ -66,8 +70,8 @@ fn Model.fleet_after(self, legs: [Leg]) -> List<Status> {
 }
 
 fn Model.gain(self, legs: [Leg]) -> Int {
-  before = @fleet.filter_map(status => whereabouts(status)?.1)
-  after = @fleet_after(legs).filter_map(status => whereabouts(status)?.1)
+  before = @fleet.filter_map(status => @whereabouts(status)?.1)
+  after = @fleet_after(legs).filter_map(status => @whereabouts(status)?.1)
   var gain = 0
   for district, demand in @demand {
     if @covers(before, district) and not @covers(after, district) { gain -= demand }
@@ -88,13 +92,13 @@ fn Model.is_refused(self, leg: Leg) -> Bool {
 }
 
 fn Model.may_drive(self, leg: Leg) -> Bool {
-  (from, base) = whereabouts(@fleet[leg.vehicle]) else return false
+  (from, base) = @whereabouts(@fleet[leg.vehicle]) else return false
   base != leg.post and @time(from, leg.post) <= @settings.max_drive and not @is_refused(leg)
 }
 
 fn Model.joins_up(self, legs: [Leg]) -> Bool {
   [lead, backfill] = legs else return true
-  whereabouts(@fleet[lead.vehicle])?.1 == backfill.post
+  @whereabouts(@fleet[lead.vehicle])?.1 == backfill.post
 }
 
 fn Model.is_allowed(self, legs: [Leg]) -> Bool {
@@ -109,9 +113,9 @@ fn Model.is_worthwhile(self, legs: [Leg]) -> Bool {
 fn Model.has_obstacle(self, legs: [Leg], obstacle: Obstacle) -> Bool {
   match obstacle {
     :not_a_move =>
-      not @joins_up(legs) or legs.any(leg => whereabouts(@fleet[leg.vehicle])?.1 == leg.post)
+      not @joins_up(legs) or legs.any(leg => @whereabouts(@fleet[leg.vehicle])?.1 == leg.post)
     :unavailable(vehicle) =>
-      legs.any(leg => leg.vehicle == vehicle) and whereabouts(@fleet[vehicle]) is none
+      legs.any(leg => leg.vehicle == vehicle) and @whereabouts(@fleet[vehicle]) is none
     :too_far(vehicle) =>
       legs.any(leg => leg.vehicle == vehicle and @time(@start(leg), leg.post) > @settings.max_drive)
     :refused(leg) => legs.has(leg) and @is_refused(leg)
@@ -311,6 +315,30 @@ fn make_mistake(edit rng: random.Rng, model: Model, edit mover: Mover) {
   }
 }
 
+// Lets each vehicle that has an open road arrive, and returns the demand that's then out of reach.
+// It goes by the uncovered list alone, so it shares no idea of a gain with the library or the
+// model.
+fn uncovered_in_the_end(model: Model, take mover: Mover) -> Int {
+  for vehicle in 0..model.fleet.size {
+    if mover.status(vehicle) is some(:driving(Drive { district, destination }))
+        and model.time(district, destination) != never_arrives {
+      mover.report(vehicle, :idle(destination))
+    }
+  }
+
+  mover.uncovered().sum(district => Int(model.demand[district]))
+}
+
+// Plays out the town with and without the move. It has to win what it promised, and may win more
+// only where a returning crew was expected to cover.
+fn check_promise(model: Model, mover: Mover, move: Move) {
+  var moved = copy mover
+  moved.accept(move)
+  won = uncovered_in_the_end(model, mover) - uncovered_in_the_end(model, moved)
+  expect won >= move.gain
+  if model.returning().is_empty() { expect won == move.gain }
+}
+
 // Returns the proposals that came up.
 fn compare_exercise(seed: Int, make_model: fn(edit random.Rng) -> Model) -> List<Move> {
   var rng = random.new(seed), model = make_model(edit rng), proposals = List<Move>()
@@ -325,10 +353,14 @@ fn compare_exercise(seed: Int, make_model: fn(edit random.Rng) -> Model) -> List
       expect mover.workload(vehicle) == u32(model.workloads[vehicle])
     }
 
+    if mover.propose() is some(move) {
+      check_promise(model, mover, move)
+      proposals.push(move)
+    }
+
     best = model.best_move()
     expect mover.uncovered() == model.uncovered()
     expect mover.propose() == best.map(legs => as_move(legs, model.gain(legs)))
-    if mover.propose() is some(move) { proposals.push(move) }
     take_step(edit rng, edit model, edit mover, best)
   }
 
