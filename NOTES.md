@@ -4,7 +4,8 @@
 - **Is a chain one move or two?** One. Its first leg alone may lose coverage, which the second wins
   back, so the threshold applies to the two together, and they're accepted together.
 - **Where does a vehicle that's driving to a post count?** In the uncovered list, where it is now. In
-  a move's gain, at the post it's driving to, or a second vehicle would be sent to the same gap.
+  a move's gain, at the post it's driving to, or a second vehicle would be sent to the same gap. If
+  there's `no_route` to that post, it counts where it is, until a road opens.
 - **Is a crew that's about to be free "available"?** No, so it never takes a district off the
   uncovered list. It can make a move unnecessary, but never excuses leaving a district behind.
 - **What about a meal break that isn't protected?** That crew is available, and is spared like a

@@ -68,7 +68,8 @@ int main(void) {
 A **move** is one vehicle's drive to a post, or a chain in which a second vehicle takes over the post
 that the first gives up. Its **gain** is the demand in the gaps that it closes, less the demand that it
 leaves out of reach. A district isn't a gap if it will be covered by a vehicle on its way, or by a
-crew that's about to be free. [NOTES.md](NOTES.md) has the finer rules.
+crew that's about to be free. A vehicle that a closed road has cut off from its destination counts
+where it is. [NOTES.md](NOTES.md) has the finer rules.
 
 ## What's proved
 
@@ -88,8 +89,8 @@ These hold for every map, fleet and order of calls. [rules.stet](rules.stet) def
 - `accept` succeeds exactly when the move is allowed and passes the threshold. Each of its vehicles
   is then driving to its post from where it was, so accepting doesn't change the uncovered list.
   No other vehicle is touched.
-- An accepted move raises the demand that will be covered, once every drive has ended, by more than
-  the threshold.
+- An accepted move raises the demand that will be covered by more than the threshold, once every
+  vehicle with an open road has arrived.
 - A refusal lasts for the `refusal_time` that was set when it was made, and then lapses. Repeating it
   never cuts it short. It rules out only what it names, and only `refuse` makes or extends one.
 

@@ -41,7 +41,7 @@ fn Mover.is_provided_for(self, district: DistrictId) -> Bool {
   proved require @town.has(district)
   claim result == not @is_gap(district)
 
-  @crews.any(crew => @reaches(crew.status.base() else @free_soon_at(crew.status), district))
+  @crews.any(crew => @reaches(crew.status.base(@town) else @free_soon_at(crew.status), district))
 }
 
 // An overdue crew doesn't count, or one long call could keep a gap open for as long as it lasted.
@@ -59,7 +59,7 @@ fn Mover.held_only_by(self, vehicle: VehicleId) -> List<DistrictId> {
   proved require @has_vehicle(vehicle)
   claim result == @dependents(vehicle) and @is_on_map(result)
 
-  base = @crews[vehicle].status.base()
+  base = @crews[vehicle].status.base(@town)
   @districts().filter(district => {
     @reaches(base, district) and not @is_held_without(vehicle, district)
   })
@@ -70,7 +70,7 @@ fn Mover.is_held_without(self, vehicle: VehicleId, district: DistrictId) -> Bool
   claim result == @is_held_by_another(vehicle, district)
 
   for other, crew in @crews {
-    if other != vehicle and @reaches(crew.status.base(), district) { return true }
+    if other != vehicle and @reaches(crew.status.base(@town), district) { return true }
   }
 
   false

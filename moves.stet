@@ -146,7 +146,7 @@ fn Mover.best_route(
       }
     }
 
-    vacated = @crews[vehicle].status.base() else panic("a lead is available")
+    vacated = @crews[vehicle].status.base(@town) else panic("a lead is available")
     backfill = Leg { vehicle: donor, post: vacated }
     if @allows(backfill) {
       best = @better(best, Move { lead: Leg { vehicle, post }, backfill, gain })
@@ -183,7 +183,7 @@ export fn Mover.accept(edit self, move: Move) fails Obstacle {
   if @obstacle_to(move.lead) is some(obstacle) { fail obstacle }
   if move.backfill is some(backfill) {
     if @obstacle_to(backfill) is some(obstacle) { fail obstacle }
-    if @crews[move.lead.vehicle].status.base() != backfill.post { fail :not_a_move }
+    if @crews[move.lead.vehicle].status.base(@town) != backfill.post { fail :not_a_move }
   }
 
   proof gain_splits(self, move)
@@ -220,7 +220,7 @@ fn Mover.obstacle_to(self, leg: Leg) -> Obstacle? {
   if not @has_vehicle(leg.vehicle) or not @town.posts.has(leg.post) { return :not_a_move }
   status = @crews[leg.vehicle].status
   from = status.position() else return :unavailable(leg.vehicle)
-  if status.base() == leg.post { return :not_a_move }
+  if status.base(@town) == leg.post { return :not_a_move }
   if not @town.is_within(from, leg.post, @settings.max_drive) { return :too_far(leg.vehicle) }
   if @is_refused(leg) { return :refused(leg) }
   none

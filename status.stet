@@ -28,9 +28,16 @@ pub fn Status.position(self) -> DistrictId? {
   }
 }
 
-// Returns where an available vehicle will be waiting once it has finished any drive.
-pub fn Status.base(self) -> DistrictId? {
-  if self is :driving(drive) { drive.destination } else { @position() }
+// Returns where an available vehicle will be waiting once it has finished any drive. One that a
+// closed road has cut off from its destination stays where it is.
+pub fn Status.base(self, town: Town) -> DistrictId? {
+  proved require @unknown_district(town) is none
+
+  if self is :driving(drive) and town.has_route(drive.district, drive.destination) {
+    drive.destination
+  } else {
+    @position()
+  }
 }
 
 // Returns when and where a busy crew expects to be free, if that's known.

@@ -54,9 +54,14 @@ pub fn Town.travel_time(self, from: DistrictId, to: DistrictId) -> Seconds {
   @travel[from * @size() + to]
 }
 
+pub fn Town.has_route(self, from: DistrictId, to: DistrictId) -> Bool {
+  proved require @has(from), @has(to)
+
+  @travel_time(from, to) != no_route
+}
+
 pub fn Town.is_within(self, from: DistrictId, to: DistrictId, limit: Seconds) -> Bool {
   proved require @has(from), @has(to)
 
-  time = @travel_time(from, to)
-  time != no_route and time <= limit
+  @has_route(from, to) and @travel_time(from, to) <= limit
 }

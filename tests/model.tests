@@ -378,7 +378,8 @@ test "it agrees in a fixed set of exercises, which has plenty of single moves an
 }
 
 test "it agrees on fleets of 25 to 69, and moves the later vehicles too" {
-  proposals = indexes(12).flat_map(seed => compare_exercise(seed, large_model))
+  set_time_limit(120s)
+  proposals = indexes(40).flat_map(seed => compare_exercise(seed, large_model))
   expect proposals.count(move => move.lead.vehicle > 20) > 20
   expect proposals.any(move => move.backfill is not none)
 }

@@ -109,6 +109,25 @@ static void updates_and_the_clock_reach_the_library(void) {
   standby_drop_Mover(&mover);
 }
 
+static void a_vehicle_that_is_cut_off_is_replaced(void) {
+  standby_Mover mover = street();
+  standby_Status on_its_way = {.kind = standby_Status_driving, .driving = {1, 5}};
+  EXPECT(standby_Mover_report(&mover, 2, &on_its_way).kind == OK);
+  EXPECT(!standby_Mover_propose(&mover).is_some);
+
+  // The bridge between districts 1 and 2 closes.
+  uint32_t travel[DISTRICTS * DISTRICTS];
+  for (int from = 0; from < DISTRICTS; from++)
+    for (int to = 0; to < DISTRICTS; to++)
+      travel[from * DISTRICTS + to] = (from < 2) == (to < 2) ? 100u * abs(from - to) : standby_no_route;
+  EXPECT(standby_Mover_set_travel(&mover, (standby_U32Slice){travel, DISTRICTS * DISTRICTS}).kind == OK);
+
+  standby_MoveOrNone move = standby_Mover_propose(&mover);
+  EXPECT(move.is_some && move.value.lead.vehicle == 1 && move.value.lead.post == 5);
+  EXPECT(move.value.gain == 30);
+  standby_drop_Mover(&mover);
+}
+
 static void bad_numbers_come_back_as_failures(void) {
   standby_Mover mover = street();
   standby_NothingOrBadInput result = standby_Mover_report(&mover, INT64_MIN, &on_call);
@@ -146,6 +165,7 @@ int main(void) {
   a_stale_move_is_turned_down();
   a_refusal_brings_another_proposal();
   updates_and_the_clock_reach_the_library();
+  a_vehicle_that_is_cut_off_is_replaced();
   bad_numbers_come_back_as_failures();
   a_bad_kind_stops_the_call();
   puts("The C tests passed.");
