@@ -1,6 +1,23 @@
 # Notes
 
 ## Open questions about the spec
+- **Should a vehicle count at its post when it's still a long way off?** It does, however long the
+  drive. So with one two hours away, nobody nearer is sent, and the crew already there can be moved
+  off for a gain of 11, leaving a demand of 1,000 to wait for it. The alternative is to count it there
+  only within `max_drive`, and until then where it is. In the demo, that makes 7% more moves and
+  reaches no more calls in time.
+- **Should a release time that keeps slipping hold a gap open?** It does. A crew that's always
+  reported as four minutes from free keeps others away for as long as that goes on. The alternative
+  is to limit how long one call can count as nearly over.
+- **May a proposal undo one that was just accepted?** Yes, since each move is judged alone. A rested
+  crew can be sent to a gap, a tired one then sent to a post nearby, and the first called back, all in
+  the same second. About 1 in 900 of the demo's moves is such a recall. The alternative is to plan all
+  the moves together.
+- **Are chains of two enough, with the second vehicle taking exactly the post that the first left?**
+  That's all that is tried. A gap stays open if it needs three vehicles, or if the first is waiting
+  away from a post and the second could cover for it from a post nearby.
+- **Should a made-up `kind` from C come back as an error?** It aborts the simulator, as README.md says.
+  An error would need statuses and refusals to be passed as plain numbers, which changes every caller.
 - **Is a chain one move or two?** One. Its first leg alone may lose coverage, which the second wins
   back, so the threshold applies to the two together, and they're accepted together.
 - **Where does a vehicle that's driving to a post count?** In the uncovered list, where it is now. In
@@ -15,13 +32,15 @@
 ## What must always hold
 1. A crew on a call or a protected meal break is never moved, not even by accepting an old proposal.
 2. A move is proposed only when its gain in covered demand passes the threshold. So no move leaves
-   the town worse covered, and vehicles are never shuffled in circles.
+   the town worse covered once the drives have ended, and a run of accepted moves always comes to an
+   end. No gain rests on a drive that a closed road prevents.
 3. The uncovered list names exactly the districts that no available vehicle can reach in time.
 4. What the dispatcher has refused isn't proposed again while the refusal lasts. A refusal lapses on
    time, and rules out only what the dispatcher named.
 5. A tired crew is left alone while rested crews have a move worth making.
 6. A gap isn't left open when an allowed move is worth making.
-7. A bad number from the simulator is refused, changes nothing, and doesn't crash it.
+7. A bad number from the simulator is refused, changes nothing, and doesn't crash it. A bad `kind` or
+   `bool` doesn't meet this yet (see the open questions).
 8. Valid input is never turned away, and an update changes only what it's about.
 9. Accepting a move doesn't change where any vehicle is. Only the simulator's report does.
 

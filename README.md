@@ -115,7 +115,11 @@ header lists as proved.
 They're about the Stet source. The compiler and the code that passes values to and from C aren't
 proved. The library believes the simulator's times, demand and reports, so a crew whose call hasn't
 been reported can still be moved. "Allowed" moves have one vehicle or a chain of two, and each is
-judged alone, so a longer chain or a different order of moves might do better.
+judged alone. A longer chain or a different order of moves might do better, and one proposal may call
+back a vehicle that an earlier one sent.
+
+A gain is about the town once the drives have ended, and nothing limits the wait until then. A vehicle
+that's reported as driving counts at its destination even if that's hours away.
 
 The caller has to pass true sizes, and not use a mover on one thread while another changes it.
 
@@ -130,4 +134,5 @@ The caller has to pass true sizes, and not use a mover on one thread while anoth
 ## What's checked at run time
 
 A status or refusal whose `kind` isn't one of the header's aborts the process, as running out of memory
-does. Inside `standby_TRY` the process carries on, but the mover that the call was changing is lost.
+does. So can a `bool` that's neither 0 nor 1, as in a struct that wasn't initialized. Inside
+`standby_TRY` the process carries on, but the mover that the call was changing is lost.

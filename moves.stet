@@ -175,7 +175,7 @@ export fn Mover.accept(edit self, move: Move) fails Obstacle {
     @is_covered_now(district) == (old self).is_covered_now(district)
   }
 
-  // This can only rise so far, so vehicles can't be shuffled in circles.
+  // This can only rise so far, so a run of accepted moves always comes to an end.
   claim if succeeds {
     @covered_demand() > (old self).covered_demand() + @settings.threshold
   }
