@@ -256,6 +256,97 @@ test "a chain takes over where a vehicle is cut off, and not where it was going"
   expect mover.accept_all() == [chain((1, 8), (0, 5), 50)]
 }
 
+// A town of three districts with posts, and a hospital in district 3 that's two hours from them.
+// Each of `changes` is the time from one district to another, in that direction only.
+fn hospital_town(fleet: [Status], changes: [(DistrictId, DistrictId, Seconds)] = []) -> Mover {
+  var travel: List<Seconds> = [
+    60, 400, 800, 7200,
+    400, 60, 400, 7200,
+    800, 400, 60, 7200,
+    7200, 7200, 7200, 60,
+  ]
+
+  for (from, to, time) in changes { travel[from * 4 + to] = time }
+  settings = Settings { ..usual, response_time: 300, max_drive: 600 }
+  Mover.new([11, 1000, 50, 0], travel, [0, 1, 2], fleet, settings, 0)
+}
+
+// From the hospital, post 1 is just too far, and post 2 is near enough to be sent to.
+const short_cut: List<(DistrictId, DistrictId, Seconds)> = [(3, 1, 601), (3, 2, 400)]
+
+test "a gap isn't left open for a vehicle that's far off" {
+  var mover = hospital_town([driving(3, 1), :idle(0)])
+  expect mover.uncovered() == [1, 2]
+  expect mover.accept_all() == [single(1, 1, 989)]
+  expect mover.uncovered() == [1, 2]
+}
+
+test "a district isn't abandoned to a vehicle that's far off" {
+  var mover = hospital_town([driving(3, 1), :idle(1)])
+  expect mover.propose() is none
+  expect mover.accept(single(1, 2, 50)) fails :too_little_gain
+}
+
+test "far off means more than max_drive, by the latest times and settings" {
+  fleet = [driving(3, 1), :idle(0)]
+  var mover = hospital_town(fleet, [(3, 1, 600)])
+  expect mover.propose() is none
+  mover.set_travel(hospital_town(fleet, [(3, 1, 601)]).town.travel)
+  expect mover.propose() == single(1, 1, 989)
+  mover.set_settings(Settings { ..mover.settings, max_drive: 601 })
+  expect mover.propose() is none
+}
+
+test "a vehicle that the library sent can become far off, until it's reported nearer" {
+  var mover = street([0, 0, 0, 0, 0, 0, 50], [6], [:idle(2), :idle(2)])
+  expect mover.accept_all() == [single(0, 6, 50)]
+  mover.report(0, driving(1, 6))
+  expect mover.propose() == single(1, 6, 50)
+  mover.report(0, driving(2, 6))
+  expect mover.propose() is none
+}
+
+test "diverting a far-off vehicle loses its destination, unless another covers that" {
+  var mover = hospital_town([driving(3, 1)], short_cut)
+  expect mover.propose() is none
+  expect mover.accept(single(0, 2, 50)) fails :too_little_gain
+  expect mover.accept(single(0, 1, 1000)) fails :not_a_move
+  expect hospital_town([driving(3, 1), :idle(1)], short_cut).propose() == single(0, 2, 50)
+}
+
+test "neither a returning crew nor another far-off vehicle excuses that loss" {
+  other = each(call_until(60, 1), meal(1, true, 60), driving(3, 1))
+  expect hospital_town([driving(3, 1), other], short_cut).propose() is none
+}
+
+test "what a diverted far-off vehicle will reach from its new post is gained, and not lost" {
+  expect street([0, 0, 0, 0, 0, 30, 7], [4], [driving(0, 6)]).propose() == single(0, 4, 23)
+}
+
+test "a far-off vehicle can't lead a chain" {
+  var mover = hospital_town([driving(3, 1), :idle(0)], short_cut)
+  expect mover.accept(chain((0, 2), (1, 1), 39)) fails :not_a_move
+  expect mover.accept_all() == [single(1, 1, 989), single(0, 2, 50)]
+}
+
+test "such a chain is not a move, whatever else is in its way" {
+  var mover = hospital_town([driving(3, 1), each(Status.idle(0), :on_call(none))], short_cut)
+  expect mover.accept(chain((0, each(0, 2)), (1, 1), 39)) fails :not_a_move
+}
+
+test "a far-off vehicle can be a chain's backfill" {
+  mover = hospital_town([driving(3, 0), :idle(1)], [(3, 1, 400)])
+  expect mover.propose() == chain((1, 2), (0, 1), 39)
+}
+
+test "where it is, a far-off vehicle counts only in the uncovered list" {
+  far_off = hospital_town([driving(1, 3)])
+  cut_off = hospital_town([driving(1, 3)], [(1, 3, no_route)])
+  expect far_off.propose() == single(0, 1, 1000)
+  expect cut_off.propose() is none
+  expect far_off.uncovered() == [0, 2, 3] and cut_off.uncovered() == [0, 2, 3]
+}
+
 test "a gap is left to a crew that's about to be free, until that crew is overdue" {
   var mover = street([0, 0, 0, 50], [3], [:idle(0), each(call_until(1000, 3), meal(3, true, 1000))])
   for (now, is_waiting) in [(699, false), (700, true), (1000, true), (1001, false)] {

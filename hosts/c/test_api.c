@@ -128,6 +128,20 @@ static void a_vehicle_that_is_cut_off_is_replaced(void) {
   standby_drop_Mover(&mover);
 }
 
+static void a_vehicle_that_is_far_off_is_not_waited_for(void) {
+  standby_Mover mover = street();
+  standby_Status on_its_way = {.kind = standby_Status_driving, .driving = {3, 5}};
+  EXPECT(standby_Mover_report(&mover, 2, &on_its_way).kind == OK);
+  EXPECT(!standby_Mover_propose(&mover).is_some);
+
+  on_its_way.driving.district = 0;
+  EXPECT(standby_Mover_report(&mover, 2, &on_its_way).kind == OK);
+  standby_MoveOrNone move = standby_Mover_propose(&mover);
+  EXPECT(move.is_some && move.value.lead.vehicle == 1 && move.value.lead.post == 5);
+  EXPECT(move.value.gain == 38);
+  standby_drop_Mover(&mover);
+}
+
 static void bad_numbers_come_back_as_failures(void) {
   standby_Mover mover = street();
   standby_NothingOrBadInput result = standby_Mover_report(&mover, INT64_MIN, &on_call);
@@ -166,6 +180,7 @@ int main(void) {
   a_refusal_brings_another_proposal();
   updates_and_the_clock_reach_the_library();
   a_vehicle_that_is_cut_off_is_replaced();
+  a_vehicle_that_is_far_off_is_not_waited_for();
   bad_numbers_come_back_as_failures();
   a_bad_kind_stops_the_call();
   puts("The C tests passed.");
