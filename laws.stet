@@ -65,6 +65,25 @@ pub fn long_calls_earn_a_rest(
   after
 }
 
+// No gap is left open, and no district is left behind, on the strength of a far-off vehicle. Any
+// move of the others is judged just as if that one were off duty.
+pub fn far_off_is_as_good_as_absent(mover: Mover, vehicle: VehicleId, move: Move) -> Bool {
+  claim if mover.status(vehicle) is some(status)
+      and mover.is_long_way_off(status)
+      and not move.shifts(vehicle) {
+    succeeds and result
+  }
+
+  var without = copy mover
+  without.report(vehicle, :off_duty)
+  would_accept(mover, move) == would_accept(without, move)
+}
+
+fn would_accept(take mover: Mover, move: Move) -> Bool {
+  mover.accept(move) catch _ { return false }
+  true
+}
+
 // A workload doesn't depend on how often the simulator sets the clock.
 pub fn ticks_add_up(mover: Mover, sooner: Seconds, later: Seconds, vehicle: VehicleId) -> Bool {
   claim if mover.now <= sooner <= later { succeeds and result }

@@ -71,6 +71,13 @@ spec fn Mover.end_of(self, drive: Drive) -> Int {
   if is_open { drive.destination } else { drive.district }
 }
 
+// Whether the vehicle has a route to its destination, and that takes more than `max_drive`.
+spec fn Mover.is_long_way_off(self, status: Status) -> Bool {
+  status is :driving(drive)
+    and @can_drive(drive.district, drive.destination, u32.max_value())
+    and not @can_drive(drive.district, drive.destination, @settings.max_drive)
+}
+
 // Whether the vehicle is available, and will end up in this district.
 spec fn Mover.is_based_at(self, status: Status, district: Int) -> Bool {
   match status {
@@ -102,7 +109,9 @@ spec fn Mover.has_set_off(self, before: Mover, leg: Leg) -> Bool {
 spec fn Mover.is_fair(self, move: Move) -> Bool {
   @is_fair_leg(move.lead)
     and if move.backfill is some(backfill) {
-      @is_fair_leg(backfill) and @is_based_at(@crews[move.lead.vehicle].status, backfill.post)
+      @is_fair_leg(backfill)
+        and @is_based_at(@crews[move.lead.vehicle].status, backfill.post)
+        and not @is_long_way_off(@crews[move.lead.vehicle].status)
     }
 }
 
@@ -111,7 +120,7 @@ spec fn Move.shifts(self, vehicle: Int) -> Bool {
 }
 
 // Whether the vehicle is available, and reaches the district in time from where it will end up.
-spec fn Mover.holds(self, status: Status, district: Int) -> Bool {
+spec fn Mover.reaches_in_the_end(self, status: Status, district: Int) -> Bool {
   match status {
     :idle(here) => @can_drive(here, district, @settings.response_time)
     :driving(drive) => @can_drive(@end_of(drive), district, @settings.response_time)
@@ -119,6 +128,11 @@ spec fn Mover.holds(self, status: Status, district: Int) -> Bool {
       not meal.is_protected and @can_drive(meal.district, district, @settings.response_time)
     :on_call(_) | :off_duty => false
   }
+}
+
+// Whether a gain may rely on this vehicle to cover the district.
+spec fn Mover.holds(self, status: Status, district: Int) -> Bool {
+  @reaches_in_the_end(status, district) and not @is_long_way_off(status)
 }
 
 spec fn Mover.is_held(self, district: Int) -> Bool {
@@ -129,6 +143,15 @@ spec fn Mover.is_held_after(self, move: Move, district: Int) -> Bool {
   @can_drive(move.lead.post, district, @settings.response_time)
     or (move.backfill is some(leg) and @can_drive(leg.post, district, @settings.response_time))
     or any vehicle, crew in @crews { not move.shifts(vehicle) and @holds(crew.status, district) }
+}
+
+// Whether the move diverts a far-off vehicle that would have reached the district.
+spec fn Mover.diverts_from(self, move: Move, district: Int) -> Bool {
+  any vehicle, crew in @crews {
+    move.shifts(vehicle)
+      and @is_long_way_off(crew.status)
+      and @reaches_in_the_end(crew.status, district)
+  }
 }
 
 // Whether a busy crew is due to be free soon, and within reach of the district.
@@ -153,7 +176,8 @@ spec fn Mover.demand_if(self, district: Int, condition: Bool) -> Int {
   if condition and 0 <= district < @town.demand.size { @town.demand[district] } else { 0 }
 }
 
-// The demand that's covered once every vehicle has driven as far as it can.
+// The demand that's covered once every vehicle has driven as far as it can, leaving out those that
+// are far off.
 spec fn Mover.covered_demand(self) -> Int {
   @all_districts().sum(district => @demand_if(district, @is_held(district)))
 }
@@ -166,7 +190,7 @@ spec fn Mover.gain_in(self, move: Move, district: Int) -> Int {
   if @is_held_after(move, district) {
     @demand_if(district, @is_gap(district))
   } else {
-    -@demand_if(district, @is_held(district))
+    -@demand_if(district, @is_held(district) or @diverts_from(move, district))
   }
 }
 
@@ -236,9 +260,27 @@ spec fn Mover.goes_before(self, best: Move?, other: Move, gain: Int) -> Bool {
     }
 }
 
-// No proposal leaves the town worse off. Covered demand does rise by more than the threshold.
+// No proposal leaves the town worse off. Covered demand does rise by more than the threshold,
+// without any vehicle that's far off.
 pub proof fn proposals_raise_coverage(mover: Mover) {
   claim if mover.propose() is some(move) {
     mover.covered_demand_after(move) > mover.covered_demand() + mover.settings.threshold
+  }
+}
+
+// The demand that the vehicle would have brought into cover, and that's left out after the move.
+spec fn Mover.let_down_by(self, move: Move, status: Status) -> Int {
+  @all_districts().sum(district => {
+    was_waiting = @reaches_in_the_end(status, district) and not @is_held(district)
+    @demand_if(district, was_waiting and not @is_held_after(move, district))
+  })
+}
+
+// No vehicle is diverted for free. The rise also makes up for the districts that were waiting for
+// it.
+pub proof fn diversions_are_paid_for(mover: Mover, vehicle: VehicleId) {
+  claim if mover.propose() is some(move) and move.shifts(vehicle) {
+    mover.covered_demand_after(move) - mover.let_down_by(move, mover.crews[vehicle].status)
+      > mover.covered_demand() + mover.settings.threshold
   }
 }

@@ -8,7 +8,7 @@ spec fn Mover.is_held_by_another(self, vehicle: Int, district: Int) -> Bool {
 
 spec fn Mover.depends_on(self, vehicle: Int, district: Int) -> Bool {
   0 <= vehicle < @crews.size
-    and @holds(@crews[vehicle].status, district)
+    and @reaches_in_the_end(@crews[vehicle].status, district)
     and not @is_held_by_another(vehicle, district)
 }
 

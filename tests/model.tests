@@ -40,6 +40,16 @@ fn Model.time(self, from: Int, to: Int) -> Int {
   if time == no_route { never_arrives } else { time }
 }
 
+fn Model.is_far_off(self, status: Status) -> Bool {
+  status is :driving(drive)
+    and @settings.max_drive < @time(drive.district, drive.destination) < never_arrives
+}
+
+// Where the vehicles that a gain may rely on will end up.
+fn Model.relied_on(self, fleet: [Status]) -> List<Int> {
+  fleet.filter(status => not @is_far_off(status)).filter_map(status => @whereabouts(status)?.1)
+}
+
 fn Model.covers(self, starts: [Int], district: Int) -> Bool {
   starts.any(start => @time(start, district) <= @settings.response_time)
 }
@@ -70,11 +80,13 @@ fn Model.fleet_after(self, legs: [Leg]) -> List<Status> {
 }
 
 fn Model.gain(self, legs: [Leg]) -> Int {
-  before = @fleet.filter_map(status => @whereabouts(status)?.1)
-  after = @fleet_after(legs).filter_map(status => @whereabouts(status)?.1)
+  before = @relied_on(@fleet)
+  after = @relied_on(@fleet_after(legs))
+  diverted = legs.map(leg => @fleet[leg.vehicle]).filter(status => @is_far_off(status))
+  at_stake = before + diverted.filter_map(status => @whereabouts(status)?.1)
   var gain = 0
   for district, demand in @demand {
-    if @covers(before, district) and not @covers(after, district) { gain -= demand }
+    if @covers(at_stake, district) and not @covers(after, district) { gain -= demand }
     if @covers(after, district) and not @covers(before + @returning(), district) { gain += demand }
   }
 
@@ -98,7 +110,7 @@ fn Model.may_drive(self, leg: Leg) -> Bool {
 
 fn Model.joins_up(self, legs: [Leg]) -> Bool {
   [lead, backfill] = legs else return true
-  @whereabouts(@fleet[lead.vehicle])?.1 == backfill.post
+  @whereabouts(@fleet[lead.vehicle])?.1 == backfill.post and not @is_far_off(@fleet[lead.vehicle])
 }
 
 fn Model.is_allowed(self, legs: [Leg]) -> Bool {
@@ -111,6 +123,7 @@ fn Model.is_worthwhile(self, legs: [Leg]) -> Bool {
 
 // Whether this obstacle really is in the move's way. There may be several.
 fn Model.has_obstacle(self, legs: [Leg], obstacle: Obstacle) -> Bool {
+  if legs.size == 2 and @is_far_off(@fleet[legs[0].vehicle]) { return obstacle is :not_a_move }
   match obstacle {
     :not_a_move =>
       not @joins_up(legs) or legs.any(leg => @whereabouts(@fleet[leg.vehicle])?.1 == leg.post)
@@ -315,26 +328,36 @@ fn make_mistake(edit rng: random.Rng, model: Model, edit mover: Mover) {
   }
 }
 
-// Lets each vehicle that has an open road arrive, and returns the demand that's then out of reach.
-// It goes by the uncovered list alone, so it shares no idea of a gain with the library or the
-// model.
-fn uncovered_in_the_end(model: Model, take mover: Mover) -> Int {
+// Lets each vehicle that has an open road arrive, and lists the districts that are then out of
+// reach. One that's far off goes off duty instead, unless it's `awaited`. This goes by the
+// uncovered list alone, so it shares no idea of a gain with the library or the model.
+fn uncovered_in_the_end(model: Model, take mover: Mover, awaited: [Int] = []) -> List<Int> {
   for vehicle in 0..model.fleet.size {
     if mover.status(vehicle) is some(:driving(Drive { district, destination }))
         and model.time(district, destination) != never_arrives {
-      mover.report(vehicle, :idle(destination))
+      arrives =
+        model.time(district, destination) <= model.settings.max_drive or awaited.has(vehicle)
+      mover.report(vehicle, if arrives { :idle(destination) } else { :off_duty })
     }
   }
 
-  mover.uncovered().sum(district => Int(model.demand[district]))
+  mover.uncovered()
 }
 
-// Plays out the town with and without the move. It has to win what it promised, and may win more
-// only where a returning crew was expected to cover.
+// Plays out the town with and without the move. It has to win what it promised, even after paying
+// for all that its own vehicles would have covered in the end. It may win more only where a
+// returning crew was expected to cover.
 fn check_promise(model: Model, mover: Mover, move: Move) {
   var moved = copy mover
   moved.accept(move)
-  won = uncovered_in_the_end(model, mover) - uncovered_in_the_end(model, moved)
+  before = uncovered_in_the_end(model, mover)
+  if_awaited =
+    uncovered_in_the_end(model, mover, [move.lead.vehicle, (move.backfill else move.lead).vehicle])
+  after = uncovered_in_the_end(model, moved)
+  closed = before.filter(district => not after.has(district))
+  opened = after.filter(district => not if_awaited.has(district))
+  won = closed.sum(district => Int(model.demand[district]))
+    - opened.sum(district => Int(model.demand[district]))
   expect won >= move.gain
   if model.returning().is_empty() { expect won == move.gain }
 }
