@@ -1,11 +1,6 @@
 # Notes
 
 ## Open questions about the spec
-- **Should a vehicle count at its post when it's still a long way off?** It does, however long the
-  drive. So with one two hours away, nobody nearer is sent, and the crew already there can be moved
-  off for a gain of 11, leaving a demand of 1,000 to wait for it. The alternative is to count it there
-  only within `max_drive`, and until then where it is. In the demo, that makes 7% more moves and
-  reaches no more calls in time.
 - **Should a release time that keeps slipping hold a gap open?** It does. A crew that's always
   reported as four minutes from free keeps others away for as long as that goes on. The alternative
   is to limit how long one call can count as nearly over.
@@ -20,9 +15,6 @@
   An error would need statuses and refusals to be passed as plain numbers, which changes every caller.
 - **Is a chain one move or two?** One. Its first leg alone may lose coverage, which the second wins
   back, so the threshold applies to the two together, and they're accepted together.
-- **Where does a vehicle that's driving to a post count?** In the uncovered list, where it is now. In
-  a move's gain, at the post it's driving to, or a second vehicle would be sent to the same gap. If
-  there's `no_route` to that post, it counts where it is, until a road opens.
 - **Is a crew that's about to be free "available"?** No, so it never takes a district off the
   uncovered list. It can make a move unnecessary, but never excuses leaving a district behind.
 - **What about a meal break that isn't protected?** That crew is available, and is spared like a
@@ -32,8 +24,9 @@
 ## What must always hold
 1. A crew on a call or a protected meal break is never moved, not even by accepting an old proposal.
 2. A move is proposed only when its gain in covered demand passes the threshold. So no move leaves
-   the town worse covered once the drives have ended, and a run of accepted moves always comes to an
-   end. No gain rests on a drive that a closed road prevents.
+   the town worse covered once its drives have ended, without relying on any vehicle that's far off,
+   and a run of accepted moves always comes to an end. No gain rests on a drive that a closed road
+   prevents.
 3. The uncovered list names exactly the districts that no available vehicle can reach in time.
 4. What the dispatcher has refused isn't proposed again while the refusal lasts. A refusal lapses on
    time, and rules out only what the dispatcher named.
@@ -43,6 +36,8 @@
    `bool` doesn't meet this yet (see the open questions).
 8. Valid input is never turned away, and an update changes only what it's about.
 9. Accepting a move doesn't change where any vehicle is. Only the simulator's report does.
+10. No gap is left open, and no district is left behind, on the strength of a vehicle that's far off.
+11. No vehicle is diverted without counting the cover that's lost at its destination.
 
 ## Other rules that a user would notice
 - Every limit includes its last second: `response_time`, `max_drive`, `lookahead` and `refusal_time`.
@@ -61,6 +56,13 @@
 - So a chain is proposed only when its second vehicle may not drive straight to the gap. It has two
   vehicles at most, and the brief gap while they drive isn't counted against it.
 - A vehicle that's driving to a post can be diverted. Moving a crew ends its unprotected break.
+- The uncovered list counts a driving vehicle where it is, even if it's far off.
+- Whether a vehicle is far off goes by the latest report, travel times and settings, however its
+  drive began. One that's cut off by `no_route` isn't far off.
+- A crew that's about to be free doesn't excuse the loss from diverting a far-off vehicle, and nor
+  does another far-off vehicle. No district is lost twice.
+- A far-off vehicle can be a chain's backfill, but can't lead one. Accepting such a chain fails with
+  `not_a_move`, whatever else is in its way, and so does sending the vehicle to its own destination.
 - A post has no limit on its vehicles. Sending one to a post that's already covered gains nothing.
 - A refusal outlasts the vehicle's calls, keeps the length that was set when it was made, and can't
   be withdrawn. It doesn't recall a vehicle on its way. To overrule the library, report the vehicle as

@@ -69,7 +69,12 @@ A **move** is one vehicle's drive to a post, or a chain in which a second vehicl
 that the first gives up. Its **gain** is the demand in the gaps that it closes, less the demand that it
 leaves out of reach. A district isn't a gap if it will be covered by a vehicle on its way, or by a
 crew that's about to be free. A vehicle that a closed road has cut off from its destination counts
-where it is. [NOTES.md](NOTES.md) has the finer rules.
+where it is.
+
+A driving vehicle is **far off** if it has a route to its destination, and that takes more than
+`max_drive`. In a gain it covers nothing, either there or where it is. It can be diverted, but the move
+then also loses the demand that it would have reached from its destination, except in districts that
+are covered after the move. [NOTES.md](NOTES.md) has the finer rules.
 
 ## What's proved
 
@@ -80,8 +85,11 @@ These hold for every map, fleet and order of calls. [rules.stet](rules.stet) def
 - A crew on a call, on a protected break or off duty is never in a proposed or accepted move. Only
   `report` changes its status.
 - A proposal's gain is exactly as defined above, and is more than the threshold.
+- A proposal that diverts a far-off vehicle raises the demand that will be covered by more than the
+  threshold, even after taking off the districts that were waiting for that vehicle and are left out.
 - The uncovered list has exactly the districts that no available vehicle can reach in time.
-- No drive in a move is longer than `max_drive`, or goes against a refusal that's in force.
+- No drive in a move is longer than `max_drive`, or goes against a refusal that's in force. No chain
+  is led by a far-off vehicle.
 - If any allowed move passes the threshold, one is proposed. No other disturbs fewer crews that are
   tired or at a meal, or as few for a greater gain. Ties are broken in the order that NOTES.md gives.
 
@@ -90,7 +98,9 @@ These hold for every map, fleet and order of calls. [rules.stet](rules.stet) def
   is then driving to its post from where it was, so accepting doesn't change the uncovered list.
   No other vehicle is touched.
 - An accepted move raises the demand that will be covered by more than the threshold, once every
-  vehicle with an open road has arrived.
+  vehicle with an open road has arrived. Far-off vehicles are left out of that, before and after.
+- A move that leaves a far-off vehicle alone is accepted exactly when it would be if that vehicle
+  were off duty.
 - A refusal lasts for the `refusal_time` that was set when it was made, and then lapses. Repeating it
   never cuts it short. It rules out only what it names, and only `refuse` makes or extends one.
 
@@ -118,8 +128,9 @@ been reported can still be moved. "Allowed" moves have one vehicle or a chain of
 judged alone. A longer chain or a different order of moves might do better, and one proposal may call
 back a vehicle that an earlier one sent.
 
-A gain is about the town once the drives have ended, and nothing limits the wait until then. A vehicle
-that's reported as driving counts at its destination even if that's hours away.
+A gain is about the town once the drives of up to `max_drive` have ended, so a district can be out of
+reach until then. It doesn't look further ahead, so a vehicle can be sent to a post that a far-off one
+will reach later.
 
 The caller has to pass true sizes, and not use a mover on one thread while another changes it.
 

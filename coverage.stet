@@ -29,8 +29,25 @@ fn Mover.reaches(self, from: DistrictId?, district: DistrictId) -> Bool {
   from is some(start) and @town.is_within(start, district, @settings.response_time)
 }
 
-// Lists the districts that will still be out of reach once every vehicle is at its base, and the
-// crews that are about to be free are back.
+// Whether a vehicle has a route to its destination, but more than `max_drive` still to go.
+fn Mover.is_far_off(self, status: Status) -> Bool {
+  proved require status.unknown_district(@town) is none
+  claim result == @is_long_way_off(status)
+
+  status is :driving(drive)
+    and @town.has_route(drive.district, drive.destination)
+    and @town.travel_time(drive.district, drive.destination) > @settings.max_drive
+}
+
+// Returns a vehicle's base, unless it's too far off to be relied on there.
+fn Mover.held_base(self, status: Status) -> DistrictId? {
+  proved require status.unknown_district(@town) is none
+
+  if @is_far_off(status) { none } else { status.base(@town) }
+}
+
+// Lists the districts that will still be out of reach once every vehicle that isn't far off is at
+// its base, and the crews that are about to be free are back.
 fn Mover.gaps(self) -> List<DistrictId> {
   claim result == @all_gaps() and @is_on_map(result)
 
@@ -41,7 +58,7 @@ fn Mover.is_provided_for(self, district: DistrictId) -> Bool {
   proved require @town.has(district)
   claim result == not @is_gap(district)
 
-  @crews.any(crew => @reaches(crew.status.base(@town) else @free_soon_at(crew.status), district))
+  @crews.any(crew => @reaches(@held_base(crew.status) else @free_soon_at(crew.status), district))
 }
 
 // An overdue crew doesn't count, or one long call could keep a gap open for as long as it lasted.
@@ -54,26 +71,28 @@ fn Mover.free_soon_at(self, status: Status) -> DistrictId? {
   }
 }
 
-// Lists the districts that this vehicle reaches from its base, and that no other does.
+// Lists the districts that this vehicle reaches from its base, and that no other holds. They're at
+// stake even if it's far off, since it can't be diverted for free.
 fn Mover.held_only_by(self, vehicle: VehicleId) -> List<DistrictId> {
   proved require @has_vehicle(vehicle)
   claim result == @dependents(vehicle) and @is_on_map(result)
 
   base = @crews[vehicle].status.base(@town)
+  others = @bases_held_without(vehicle)
   @districts().filter(district => {
-    @reaches(base, district) and not @is_held_without(vehicle, district)
+    @reaches(base, district) and not others.any(other => @reaches(other, district))
   })
 }
 
-fn Mover.is_held_without(self, vehicle: VehicleId, district: DistrictId) -> Bool {
-  proved require @town.has(district)
-  claim result == @is_held_by_another(vehicle, district)
-
-  for other, crew in @crews {
-    if other != vehicle and @reaches(crew.status.base(@town), district) { return true }
+fn Mover.bases_held_without(self, vehicle: VehicleId) -> List<DistrictId> {
+  claim every base in result { @town.has(base) }
+  claim every district: Int {
+    @is_held_by_another(vehicle, district)
+      == any base in result { @can_drive(base, district, @settings.response_time) }
   }
 
-  false
+  @vehicles()
+    .filter_map(other => if other == vehicle { none } else { @held_base(@crews[other].status) })
 }
 
 fn Mover.demand_within_reach(self, post: DistrictId, districts: [DistrictId]) -> Int {

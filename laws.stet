@@ -76,6 +76,7 @@ pub fn far_off_is_as_good_as_absent(mover: Mover, vehicle: VehicleId, move: Move
 
   var without = copy mover
   without.report(vehicle, :off_duty)
+  proof absence_is_not_felt(mover, without, vehicle, move)
   would_accept(mover, move) == would_accept(without, move)
 }
 

@@ -11,7 +11,8 @@ pub data Move {
   lead: Leg,
   // In a chain, a second vehicle's drive to the post that the lead gives up.
   backfill: Leg? = none,
-  // The demand in the gaps that the move closes, less the demand that it leaves out of reach.
+  // The demand in the gaps that the move closes, less the demand that it leaves out of reach. That
+  // loss includes what a far-off vehicle that it diverts would have reached from its destination.
   gain: Int,
 }
 
@@ -75,7 +76,8 @@ export fn Mover.propose(self) -> Move? {
   best
 }
 
-// `held` has, for each vehicle, the districts that no other reaches.
+// `held` has, for each vehicle, the districts that it reaches from its base and that no other
+// holds.
 fn Mover.best_move_to(
   self,
   post: DistrictId,
@@ -146,7 +148,7 @@ fn Mover.best_route(
       }
     }
 
-    vacated = @crews[vehicle].status.base(@town) else panic("a lead is available")
+    vacated = @held_base(@crews[vehicle].status) else continue
     backfill = Leg { vehicle: donor, post: vacated }
     if @allows(backfill) {
       best = @better(best, Move { lead: Leg { vehicle, post }, backfill, gain })
@@ -180,6 +182,7 @@ export fn Mover.accept(edit self, move: Move) fails Obstacle {
     @covered_demand() > (old self).covered_demand() + @settings.threshold
   }
 
+  if @is_led_from_far_off(move) { fail :not_a_move }
   if @obstacle_to(move.lead) is some(obstacle) { fail obstacle }
   if move.backfill is some(backfill) {
     if @obstacle_to(backfill) is some(obstacle) { fail obstacle }
@@ -197,6 +200,13 @@ export fn Mover.accept(edit self, move: Move) fails Obstacle {
   proof coverage_follows(old self, self, move)
 }
 
+// A far-off vehicle has no post to give up, so a chain that it leads is no move at all.
+fn Mover.is_led_from_far_off(self, move: Move) -> Bool {
+  move.backfill is not none
+    and @crews.get(move.lead.vehicle) is some(crew)
+    and @is_far_off(crew.status)
+}
+
 fn Mover.send(edit self, leg: Leg) {
   proved require @allows(leg)
 
@@ -206,7 +216,8 @@ fn Mover.send(edit self, leg: Leg) {
 // Why a move can't be made.
 pub type Obstacle =
   // It names a vehicle or a post that doesn't exist, or sends a vehicle to where it's already
-  // based, or its backfill isn't to the post that its lead gives up.
+  // based or going, or its backfill isn't to the post that its lead gives up. A far-off vehicle has
+  // no post to give up.
   | not_a_move
   // The crew is on a call, on a protected break or off duty.
   | unavailable(VehicleId)

@@ -18,7 +18,8 @@ pub data Settings {
   response_time: Seconds,
   // A move has to gain more covered demand than this.
   threshold: Demand,
-  // No vehicle is asked to drive for longer than this to a post.
+  // No vehicle is asked to drive for longer than this to a post. One that has a route to its
+  // destination but longer than this to go is far off, and no gain relies on it to cover anything.
   max_drive: Seconds,
   // No vehicle is moved for a district that a crew will cover by becoming free within this time.
   lookahead: Seconds,

@@ -87,3 +87,27 @@ proof fn coverage_follows(before: Mover, after: Mover, move: Move) {
   prove every d: Int { after.is_held(d) == before.is_held_after(move, d) }
   prove after.covered_demand() == before.covered_demand_after(move)
 }
+
+// Taking a far-off vehicle off duty changes nothing about a move that leaves it alone.
+proof fn absence_is_not_felt(mover: Mover, without: Mover, vehicle: VehicleId, move: Move) {
+  require identical(without, Mover { ..mover, crews: without.crews })
+  require without.crews.size == mover.crews.size, 0 <= vehicle < mover.crews.size
+  require without.crews[vehicle].status is :off_duty
+  require every other, crew in mover.crews { other == vehicle or without.crews[other] == crew }
+  claim if mover.is_long_way_off(mover.crews[vehicle].status) and not move.shifts(vehicle) {
+    without.is_worthwhile(move) == mover.is_worthwhile(move)
+  }
+
+  if mover.is_long_way_off(mover.crews[vehicle].status) and not move.shifts(vehicle) {
+    prove every d: Int { without.is_held(d) == mover.is_held(d) }
+    prove every d: Int { without.is_gap(d) == mover.is_gap(d) }
+    prove every d: Int {
+      without.is_held_after(move, d) == mover.is_held_after(move, d)
+    }
+
+    prove every d: Int { without.diverts_from(move, d) == mover.diverts_from(move, d) }
+    prove every d: Int { without.gain_in(move, d) == mover.gain_in(move, d) }
+    prove without.gain_of(move) == mover.gain_of(move)
+    prove without.is_fair(move) == mover.is_fair(move)
+  }
+}

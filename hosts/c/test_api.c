@@ -111,6 +111,9 @@ static void updates_and_the_clock_reach_the_library(void) {
 
 static void a_vehicle_that_is_cut_off_is_replaced(void) {
   standby_Mover mover = street();
+  standby_Settings long_drives = settings;
+  long_drives.max_drive = 400;
+  standby_Mover_set_settings(&mover, &long_drives);
   standby_Status on_its_way = {.kind = standby_Status_driving, .driving = {1, 5}};
   EXPECT(standby_Mover_report(&mover, 2, &on_its_way).kind == OK);
   EXPECT(!standby_Mover_propose(&mover).is_some);
