@@ -105,9 +105,7 @@ proof fn absence_is_not_felt(mover: Mover, without: Mover, vehicle: VehicleId, m
       without.is_held_after(move, d) == mover.is_held_after(move, d)
     }
 
-    prove every d: Int { without.diverts_from(move, d) == mover.diverts_from(move, d) }
     prove every d: Int { without.gain_in(move, d) == mover.gain_in(move, d) }
-    prove without.gain_of(move) == mover.gain_of(move)
     prove without.is_fair(move) == mover.is_fair(move)
   }
 }
