@@ -1,26 +1,5 @@
 # Notes
 
-## Open questions about the spec
-- **Should a release time that keeps slipping hold a gap open?** It does. A crew that's always
-  reported as four minutes from free keeps others away for as long as that goes on. The alternative
-  is to limit how long one call can count as nearly over.
-- **May a proposal undo one that was just accepted?** Yes, since each move is judged alone. A rested
-  crew can be sent to a gap, a tired one then sent to a post nearby, and the first called back, all in
-  the same second. About 1 in 900 of the demo's moves is such a recall. The alternative is to plan all
-  the moves together.
-- **Are chains of two enough, with the second vehicle taking exactly the post that the first left?**
-  That's all that is tried. A gap stays open if it needs three vehicles, or if the first is waiting
-  away from a post and the second could cover for it from a post nearby.
-- **Should a made-up `kind` from C come back as an error?** It aborts the simulator, as README.md says.
-  An error would need statuses and refusals to be passed as plain numbers, which changes every caller.
-- **Is a chain one move or two?** One. Its first leg alone may lose coverage, which the second wins
-  back, so the threshold applies to the two together, and they're accepted together.
-- **Is a crew that's about to be free "available"?** No, so it never takes a district off the
-  uncovered list. It can make a move unnecessary, but never excuses leaving a district behind.
-- **What about a meal break that isn't protected?** That crew is available, and is spared like a
-  tired one.
-- **May a tired crew be moved at all?** Yes, as a last resort, since the spec's "never" doesn't list it.
-
 ## What must always hold
 1. A crew on a call or a protected meal break is never moved, not even by accepting an old proposal.
 2. A move is proposed only when its gain in covered demand passes the threshold. So no move leaves
@@ -32,8 +11,8 @@
    time, and rules out only what the dispatcher named.
 5. A tired crew is left alone while rested crews have a move worth making.
 6. A gap isn't left open when an allowed move is worth making.
-7. A bad number from the simulator is refused, changes nothing, and doesn't crash it. A bad `kind` or
-   `bool` doesn't meet this yet (see the open questions).
+7. A bad number from the simulator is refused, changes nothing, and doesn't crash it. This doesn't
+   cover a made-up `kind` or `bool`, which is the caller's bug, like a false size.
 8. Valid input is never turned away, and an update changes only what it's about.
 9. Accepting a move doesn't change where any vehicle is. Only the simulator's report does.
 10. No gap is left open, and no district is left behind, on the strength of a vehicle that's far off.
@@ -47,16 +26,26 @@
 - The uncovered list is in order, and includes districts that have no demand.
 - The clock never goes back, and never changes a status. A protected break stays protected past its
   expected end, until the simulator reports otherwise.
-- A crew that's past its expected release no longer counts as about to be free.
+- A crew that's about to be free isn't available, so it never takes a district off the uncovered
+  list. It can make a move unnecessary, but never excuses leaving a district behind.
+- A release time is believed, however often it slips. A crew that's past its expected release no
+  longer counts as about to be free.
+- A tired crew may be moved, as a last resort. A crew on an unprotected meal break is available, and
+  is spared like a tired one.
 - A workload grows by each second on a call or driving, shrinks by each second on a break, down to 0,
   and is cleared by going off duty. Every crew starts an exercise at 0.
 - The best move has the fewest crews that are tired or at a meal, then the greatest gain, the fewest
   vehicles, the least driving and the least workload, and then the lowest lead vehicle, post and
   backfill vehicle.
 - So a chain is proposed only when its second vehicle may not drive straight to the gap. It has two
-  vehicles at most, and the brief gap while they drive isn't counted against it.
+  vehicles at most, and the second takes exactly the post that the first gives up. A gap that needs
+  anything more stays open.
+- A chain is one move. The threshold applies to its two legs together, they're accepted together, and
+  the brief gap while they drive isn't counted against it.
+- Each move is judged alone, so one may call back a vehicle that an earlier one sent.
 - A vehicle that's driving to a post can be diverted. Moving a crew ends its unprotected break.
-- The uncovered list counts a driving vehicle where it is, even if it's far off.
+- The uncovered list counts a driving vehicle where it is, even if it's far off. A gain counts it at
+  its destination, or nowhere if it's far off, or where it is if there's `no_route`.
 - Whether a vehicle is far off goes by the latest report, travel times and settings, however its
   drive began. One that's cut off by `no_route` isn't far off.
 - A crew that's about to be free doesn't excuse the loss from diverting a far-off vehicle, and nor

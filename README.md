@@ -74,7 +74,11 @@ where it is.
 A driving vehicle is **far off** if it has a route to its destination, and that takes more than
 `max_drive`. In a gain it covers nothing, either there or where it is. It can be diverted, but the move
 then also loses the demand that it would have reached from its destination, except in districts that
-are covered after the move. [NOTES.md](NOTES.md) has the finer rules.
+are covered after the move.
+
+A release time is believed, however often it slips, so a crew that's always nearly free keeps a gap
+open. A simulator that doubts one can report the call without it. [NOTES.md](NOTES.md) has the finer
+rules.
 
 ## What's proved
 
@@ -132,7 +136,8 @@ A gain is about the town once the drives of up to `max_drive` have ended, so a d
 reach until then. It doesn't look further ahead, so a vehicle can be sent to a post that a far-off one
 will reach later.
 
-The caller has to pass true sizes, and not use a mover on one thread while another changes it.
+The caller has to pass true sizes and valid `kind` and `bool` values, and not use a mover on one thread
+while another changes it.
 
 ## What's only tested
 
