@@ -362,9 +362,11 @@ fn check_promise(model: Model, mover: Mover, move: Move) {
   if model.returning().is_empty() { expect won == move.gain }
 }
 
+data Proposal { move: Move, diverts_far_off: Bool }
+
 // Returns the proposals that came up.
-fn compare_exercise(seed: Int, make_model: fn(edit random.Rng) -> Model) -> List<Move> {
-  var rng = random.new(seed), model = make_model(edit rng), proposals = List<Move>()
+fn compare_exercise(seed: Int, make_model: fn(edit random.Rng) -> Model) -> List<Proposal> {
+  var rng = random.new(seed), model = make_model(edit rng), proposals = List<Proposal>()
   var mover = Mover.new(model.demand, model.travel, model.posts, model.fleet, model.settings, 0)
 
   // Mistakes have their own numbers, so that adding a kind doesn't change the fixed exercises.
@@ -378,7 +380,11 @@ fn compare_exercise(seed: Int, make_model: fn(edit random.Rng) -> Model) -> List
 
     if mover.propose() is some(move) {
       check_promise(model, mover, move)
-      proposals.push(move)
+      last = move.backfill else move.lead
+      proposals.push(Proposal {
+        move,
+        diverts_far_off: model.is_far_off(model.fleet[last.vehicle]),
+      })
     }
 
     best = model.best_move()
@@ -396,13 +402,15 @@ test "the library agrees with the model in any exercise" (seed: Int) {
 
 test "it agrees in a fixed set of exercises, which has plenty of single moves and chains" {
   proposals = indexes(600).flat_map(seed => compare_exercise(seed, small_model))
-  expect proposals.count(move => move.backfill is none) > 1000
-  expect proposals.count(move => move.backfill is not none) > 100
+  singles = proposals.filter(proposal => proposal.move.backfill is none)
+  chains = proposals.filter(proposal => proposal.move.backfill is not none)
+  expect singles.size > 1000 and singles.count(single => single.diverts_far_off) > 100
+  expect chains.size > 100 and chains.count(chain => chain.diverts_far_off) > 10
 }
 
 test "it agrees on fleets of 25 to 69, and moves the later vehicles too" {
   set_time_limit(120s)
   proposals = indexes(40).flat_map(seed => compare_exercise(seed, large_model))
-  expect proposals.count(move => move.lead.vehicle > 20) > 20
-  expect proposals.any(move => move.backfill is not none)
+  expect proposals.count(proposal => proposal.move.lead.vehicle > 20) > 20
+  expect proposals.any(proposal => proposal.move.backfill is not none)
 }

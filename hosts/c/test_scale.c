@@ -65,6 +65,23 @@ static void check_uncovered(const standby_Mover *mover, int first_free) {
   standby_drop_IntList(&uncovered);
 }
 
+// Takes every move proposed, and returns how many there were.
+static int accept_all(standby_Mover *mover, int first_free, double *slowest) {
+  for (int moves = 0;; moves++) {
+    double start = cpu_ms();
+    standby_MoveOrNone move = standby_Mover_propose(mover);
+    double took = cpu_ms() - start;
+    if (took > *slowest) *slowest = took;
+    if (!move.is_some) return moves;
+    standby_LegOrNone backfill = move.value.backfill;
+    expect(move.value.lead.vehicle >= first_free &&
+               (!backfill.is_some || backfill.value.vehicle >= first_free),
+           "no crew on a call is moved");
+    standby_NothingOrObstacle result = standby_Mover_accept(mover, &move.value);
+    expect(result.kind == standby_NothingOrObstacle_ok, "a fresh proposal is accepted");
+  }
+}
+
 // Calls the vehicles away from the north, a quarter at a time, and takes every move proposed.
 static void drain(uint32_t max_drive) {
   standby_Mover mover = city(max_drive);
@@ -76,19 +93,7 @@ static void drain(uint32_t max_drive) {
     expect(reported.kind == standby_NothingOrBadInput_ok, "a call is recorded");
     if ((vehicle + 1) % (VEHICLES / 4) != 0) continue;
 
-    for (;; moves++) {
-      double start = cpu_ms();
-      standby_MoveOrNone move = standby_Mover_propose(&mover);
-      double took = cpu_ms() - start;
-      if (took > slowest) slowest = took;
-      if (!move.is_some) break;
-      standby_LegOrNone backfill = move.value.backfill;
-      expect(move.value.lead.vehicle > vehicle && (!backfill.is_some || backfill.value.vehicle > vehicle),
-             "no crew on a call is moved");
-      standby_NothingOrObstacle result = standby_Mover_accept(&mover, &move.value);
-      expect(result.kind == standby_NothingOrObstacle_ok, "a fresh proposal is accepted");
-    }
-
+    moves += accept_all(&mover, vehicle + 1, &slowest);
     check_uncovered(&mover, vehicle + 1);
   }
 
@@ -102,8 +107,29 @@ static void drain(uint32_t max_drive) {
   expect(moves > 0 && slowest < limit_ms, "moves are found in good time");
 }
 
+// Every vehicle is driving to the far side of the city, so each district is a gap until some of them
+// have been diverted.
+static void divert(void) {
+  standby_Mover mover = city(600);
+  for (int vehicle = 0; vehicle < VEHICLES; vehicle++) {
+    standby_Drive drive = {position[vehicle], (position[vehicle] + DISTRICTS / 2) % DISTRICTS};
+    standby_Status status = {.kind = standby_Status_driving, .driving = drive};
+    standby_NothingOrBadInput reported = standby_Mover_report(&mover, vehicle, &status);
+    expect(reported.kind == standby_NothingOrBadInput_ok, "a drive is recorded");
+  }
+
+  double slowest = 0;
+  int moves = accept_all(&mover, 0, &slowest);
+  check_uncovered(&mover, 0);
+  standby_drop_Mover(&mover);
+
+  printf("A fleet that's far off: %d moves, and the slowest proposal took %.1f ms.\n", moves, slowest);
+  expect(moves > 0 && slowest < limit_ms, "diversions are found in good time");
+}
+
 int main(void) {
   drain(600);
   drain(2400);
   drain(UINT32_MAX);
+  divert();
 }
