@@ -67,9 +67,9 @@ int main(void) {
 
 A **move** is one vehicle's drive to a post, or a chain in which a second vehicle takes over the post
 that the first gives up. Its **gain** is the demand in the gaps that it closes, less the demand that it
-leaves out of reach. A district isn't a gap if it will be covered by a vehicle on its way, or by a
-crew that's about to be free. A vehicle that a closed road has cut off from its destination counts
-where it is.
+leaves out of reach. A district isn't a gap if it will be covered by a vehicle that's on its way and
+isn't far off, or by a crew that's about to be free. A vehicle that a closed road has cut off from its
+destination counts where it is.
 
 A driving vehicle is **far off** if it has a route to its destination, and that takes more than
 `max_drive`. In a gain it covers nothing, either there or where it is. It can be diverted, but the move
