@@ -1,12 +1,14 @@
-// How hard a crew has worked, and whether to spare it.
+// How hard a crew has worked, how it has been moved, and whether to spare it.
 
-import ./status { Status }
-import ./town { Seconds }
+import ./status { Drive, Status }
+import ./town { DistrictId, Seconds }
 
 pub data Crew {
   status: Status,
   // The time spent on calls and driving in this shift, less the time since made up by breaks.
   workload: Seconds = 0,
+  // Where each move of this shift has taken it from, in order.
+  taken_from: List<DistrictId> = [],
 }
 
 // Returns the workload after some more time in the same status.
@@ -24,4 +26,21 @@ pub fn Crew.workload_after(self, elapsed: Seconds) -> Seconds {
 // Whether this crew should be moved only as a last resort.
 pub fn Crew.is_spared(self, tired_after: Seconds) -> Bool {
   @workload > tired_after or @status is :on_break(_)
+}
+
+pub fn Crew.move_count(self) -> Size { @taken_from.size }
+
+pub fn Crew.is_out_of_moves(self, max_moves: u32) -> Bool {
+  max_moves != 0 and @move_count() >= max_moves
+}
+
+pub fn Crew.report(edit self, status: Status) {
+  // Whoever takes over a vehicle that's been off duty starts fresh.
+  if status is :off_duty { self = Crew { status } } else { @status = status }
+}
+
+// Begins a drive that a move asks for.
+pub fn Crew.set_off(edit self, drive: Drive) {
+  @taken_from.push(if @status is :driving(earlier) { earlier.destination } else { drive.district })
+  @status = :driving(drive)
 }

@@ -34,8 +34,8 @@ data Rank {
 
 Rank is Ordered
 
-// Returns the best move whose gain passes the threshold, or none if there isn't one. It changes
-// nothing, so accept or refuse the move, and then ask again until there's none.
+// Returns the best move within the limits whose gain passes the threshold, or none if there isn't
+// one. It changes nothing, so accept or refuse the move, and then ask again until there's none.
 export fn Mover.propose(self) -> Move? {
   claim if result is some(move) { @is_worthwhile(move) and move.gain == @gain_of(move) }
 
@@ -134,9 +134,12 @@ fn Mover.best_route(
     if other.lead.post == post and other.donor() == donor { @rules_out(result, other) }
   }
 
+  // No route gets round this, so don't try every chain.
+  if @is_out_of_moves(donor) { return none }
+
   // A chain would only disturb another crew for the same gain.
-  direct = Leg { vehicle: donor, post }
-  if @allows(direct) { return Move { lead: direct, gain } }
+  direct = Move { lead: Leg { vehicle: donor, post }, gain }
+  if @allows(direct.lead) and @limit_on(direct) is none { return direct }
 
   var best: Move? = none
   for at, vehicle in leads {
@@ -150,9 +153,10 @@ fn Mover.best_route(
 
     vacated = @held_base(@crews[vehicle].status) else continue
     backfill = Leg { vehicle: donor, post: vacated }
-    if @allows(backfill) {
-      best = @better(best, Move { lead: Leg { vehicle, post }, backfill, gain })
-    }
+    if not @allows(backfill) { continue }
+
+    chain = Move { lead: Leg { vehicle, post }, backfill, gain }
+    if @limit_on(chain) is none { best = @better(best, chain) }
   }
 
   best
@@ -194,6 +198,7 @@ export fn Mover.accept(edit self, move: Move) fails Obstacle {
   closed = @demand_within_reach(post, @gaps())
   opened = @demand_out_of_reach(post, @held_only_by(move.last_leg().vehicle))
   if closed - opened <= @settings.threshold { fail :too_little_gain }
+  if @limit_on(move) is some(obstacle) { fail obstacle }
 
   @send(move.lead)
   if move.backfill is some(backfill) { @send(backfill) }
@@ -210,7 +215,8 @@ fn Mover.is_led_from_far_off(self, move: Move) -> Bool {
 fn Mover.send(edit self, leg: Leg) {
   proved require @allows(leg)
 
-  @crews[leg.vehicle].status = :driving(Drive { district: @start_of(leg), destination: leg.post })
+  drive = Drive { district: @start_of(leg), destination: leg.post }
+  @crews[leg.vehicle].set_off(drive)
 }
 
 // Why a move can't be made.
@@ -224,6 +230,8 @@ pub type Obstacle =
   | too_far(VehicleId)
   | refused(Leg)
   | too_little_gain
+  // The crew's move count has reached `max_moves`.
+  | out_of_moves(VehicleId)
 
 fn Mover.obstacle_to(self, leg: Leg) -> Obstacle? {
   claim (result is none) == @is_fair_leg(leg)

@@ -3,7 +3,7 @@
 // A panic would abort the simulator.
 must not panic
 
-part coverage, moves, refusals, rules, laws, proofs/gain
+part coverage, moves, limits, refusals, rules, laws, proofs/gain
 
 import ./bad_input { BadInput }
 import ./crew { Crew }
@@ -27,6 +27,8 @@ pub data Settings {
   tired_after: Seconds,
   // How long a dispatcher's refusal lasts.
   refusal_time: Seconds,
+  // How many moves a crew may be given before it next goes off duty, or 0 for any number.
+  max_moves: u32 = 0,
 }
 
 // All that the library knows of one exercise.
@@ -162,10 +164,7 @@ export fn Mover.report(edit self, vehicle: VehicleId, status: Status) fails BadI
 
   @check_vehicle(vehicle)
   if status.unknown_district(@town) is some(district) { fail :unknown_district(district) }
-
-  // Whoever takes over a vehicle that's been off duty starts fresh.
-  workload = if status is :off_duty { 0 } else { @crews[vehicle].workload }
-  @crews[vehicle] = Crew { status, workload }
+  @crews[vehicle].report(status)
 }
 
 // Returns what a vehicle is doing, or none if there's no such vehicle.
@@ -181,6 +180,13 @@ export fn Mover.workload(self, vehicle: VehicleId) -> Seconds? {
   claim if 0 <= vehicle < @crews.size { result == @crews[vehicle].workload } else { result is none }
 
   @crews.get(vehicle)?.workload
+}
+
+// Returns how many accepted moves a crew has been in since it was last off duty, or none if there's
+// no such vehicle.
+export fn Mover.move_count(self, vehicle: VehicleId) -> Int? {
+  crew = try @crews.get(vehicle)
+  crew.move_count()
 }
 
 fn Mover.vehicles(self) -> List<VehicleId> { List.filled_by(@crews.size, vehicle => vehicle) }

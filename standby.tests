@@ -507,3 +507,65 @@ test "a refusal of something that doesn't exist is an error" {
     1
   )
 }
+
+const limited = Settings { ..usual, response_time: 300, max_drive: 600, max_moves: 3 }
+
+// Four districts with posts, 400 seconds apart. Vehicle 0 is idle at 0, and vehicle 1 is off duty.
+fn square(settings: Settings = limited) -> Mover {
+  travel = List.filled_by(16, at => u32(if at / 4 == at % 4 { 60 } else { 400 }))
+  Mover.new([0, 50, 0, 0], travel, [0, 1, 2, 3], [:idle(0), :off_duty], settings, 0)
+}
+
+// The square, once vehicle 0 has been moved to post 1 and has arrived.
+fn opening(settings: Settings = limited) -> Mover {
+  var mover = square(settings)
+  expect mover.accept_all() == [single(0, 1, 50)]
+  mover.report(0, :idle(1))
+  mover
+}
+
+fn Mover.set_time(edit self, from: DistrictId, to: DistrictId, time: Seconds) {
+  var travel = copy @town.travel
+  travel[from * @town.size() + to] = time
+  @set_travel(travel)
+}
+
+test "a move counts for each of its crews, whatever the settings" {
+  var mover = long_street()
+  expect mover.move_count(0) == 0 and mover.move_count(each(-1, 2)) is none
+  expect mover.accept_all() == [chain((1, 6), (0, 3), 49)]
+  expect mover.move_count(0) == 1 and mover.move_count(1) == 1
+}
+
+test "only going off duty clears a move count, and no report adds to one" {
+  var mover = opening()
+  for status in [driving(1, 2), :on_call(none), meal(2, true), meal(2, false), :idle(2)] {
+    mover.report(0, status)
+    expect mover.move_count(0) == 1
+  }
+
+  mover.report(0, :off_duty)
+  expect mover.move_count(0) == 0
+}
+
+test "a crew that's out of moves stays put until its next shift, or a higher allowance" {
+  var mover = opening(Settings { ..limited, max_moves: 1 })
+  mover.advance_to(901)
+  mover.set_demand([0, 50, 1000, 0])
+  expect mover.propose() is none
+  expect mover.accept(single(0, 2, 950)) fails :out_of_moves(0)
+  if each(true, false) {
+    mover.report(0, :off_duty)
+    mover.report(0, :idle(1))
+  } else {
+    mover.set_settings(Settings { ..limited, max_moves: each(u32(0), 2) })
+  }
+
+  expect mover.propose() == single(0, 2, 950)
+}
+
+test "a crew that's out of moves still covers its districts" {
+  var mover = opening(Settings { ..limited, max_moves: 1 })
+  mover.report(1, :idle(3))
+  expect mover.uncovered() == [0, 2] and mover.propose() is none
+}

@@ -16,6 +16,7 @@ data Model {
   posts: List<Int>,
   fleet: List<Status>,
   workloads: List<Int>,
+  move_counts: List<Int>,
   settings: Settings,
   now: Int = 0,
   // Each refusal, with its last second.
@@ -121,6 +122,22 @@ fn Model.is_worthwhile(self, legs: [Leg]) -> Bool {
   @is_allowed(legs) and @gain(legs) > @settings.threshold
 }
 
+// Lists each limit that a move meets, in the order that they're reported.
+fn Model.limits_on(self, legs: [Leg]) -> List<Obstacle> {
+  var limits = List<Obstacle>()
+  for leg in legs {
+    if 0 < @settings.max_moves <= @move_counts[leg.vehicle] {
+      limits.push(:out_of_moves(leg.vehicle))
+    }
+  }
+
+  limits
+}
+
+fn Model.is_acceptable(self, legs: [Leg]) -> Bool {
+  @is_worthwhile(legs) and @limits_on(legs).is_empty()
+}
+
 // Whether this obstacle really is in the move's way. There may be several.
 fn Model.has_obstacle(self, legs: [Leg], obstacle: Obstacle) -> Bool {
   if legs.size == 2 and @is_far_off(@fleet[legs[0].vehicle]) { return obstacle is :not_a_move }
@@ -133,6 +150,7 @@ fn Model.has_obstacle(self, legs: [Leg], obstacle: Obstacle) -> Bool {
       legs.any(leg => leg.vehicle == vehicle and @time(@start(leg), leg.post) > @settings.max_drive)
     :refused(leg) => legs.has(leg) and @is_refused(leg)
     :too_little_gain => @is_allowed(legs) and @gain(legs) <= @settings.threshold
+    :out_of_moves(_) => @is_worthwhile(legs) and @limits_on(legs).first() == obstacle
   }
 }
 
@@ -149,7 +167,7 @@ fn Model.every_move(self) -> List<List<Leg>> {
 
 fn Model.best_move(self) -> List<Leg>? {
   @every_move()
-    .filter(legs => @is_worthwhile(legs))
+    .filter(legs => @is_acceptable(legs))
     .min_by(
       legs => (
         legs.count(leg => {
@@ -169,6 +187,19 @@ fn Model.tick(edit self) {
   for vehicle in 0..@fleet.size {
     if @fleet[vehicle] is :on_call(_) | :driving(_) { @workloads[vehicle] += 1 }
     if @fleet[vehicle] is :on_break(_) and @workloads[vehicle] > 0 { @workloads[vehicle] -= 1 }
+  }
+}
+
+fn Model.carry_out(edit self, legs: [Leg]) {
+  for leg in legs { @move_counts[leg.vehicle] += 1 }
+  @fleet = @fleet_after(legs)
+}
+
+fn Model.report(edit self, vehicle: Int, status: Status) {
+  @fleet[vehicle] = status
+  if status is :off_duty {
+    @workloads[vehicle] = 0
+    @move_counts[vehicle] = 0
   }
 }
 
@@ -227,6 +258,7 @@ fn random_model(edit rng: random.Rng, size: Size, vehicles: Size, most_posts: Si
     posts: List.filled_by(1 + rng.below(most_posts), _ => rng.below(size)),
     fleet: List.filled_by(vehicles, _ => random_status(edit rng, size, 0)),
     workloads: List.filled(vehicles, 0),
+    move_counts: List.filled(vehicles, 0),
     settings: random_settings(edit rng),
   }
 }
@@ -246,8 +278,8 @@ fn take_step(edit rng: random.Rng, edit model: Model, edit mover: Mover, proposa
         false
       }
 
-      expect was_accepted == model.is_worthwhile(legs)
-      if was_accepted { model.fleet = model.fleet_after(legs) }
+      expect was_accepted == model.is_acceptable(legs)
+      if was_accepted { model.carry_out(legs) }
     }
     2 => {
       leg = legs[rng.below(legs.size)]
@@ -271,8 +303,7 @@ fn take_step(edit rng: random.Rng, edit model: Model, edit mover: Mover, proposa
       vehicle = rng.below(model.fleet.size)
       status = random_status(edit rng, size, model.now)
       mover.report(vehicle, status)
-      model.fleet[vehicle] = status
-      if status is :off_duty { model.workloads[vehicle] = 0 }
+      model.report(vehicle, status)
     }
   }
 }
@@ -362,6 +393,16 @@ fn check_promise(model: Model, mover: Mover, move: Move) {
   if model.returning().is_empty() { expect won == move.gain }
 }
 
+// Compares all that can be read back about the crews and the town.
+fn check_agreement(model: Model, mover: Mover) {
+  expect mover.uncovered() == model.uncovered()
+  for vehicle, status in model.fleet {
+    expect mover.status(vehicle) == status
+    expect mover.workload(vehicle) == u32(model.workloads[vehicle])
+    expect mover.move_count(vehicle) == model.move_counts[vehicle]
+  }
+}
+
 data Proposal { move: Move, diverts_far_off: Bool }
 
 // Returns the proposals that came up.
@@ -373,11 +414,7 @@ fn compare_exercise(seed: Int, make_model: fn(edit random.Rng) -> Model) -> List
   var slips = random.new(~seed)
   for _ in 0..40 {
     make_mistake(edit slips, model, edit mover)
-    for vehicle, status in model.fleet {
-      expect mover.status(vehicle) == status
-      expect mover.workload(vehicle) == u32(model.workloads[vehicle])
-    }
-
+    check_agreement(model, mover)
     if mover.propose() is some(move) {
       check_promise(model, mover, move)
       last = move.backfill else move.lead
@@ -388,7 +425,6 @@ fn compare_exercise(seed: Int, make_model: fn(edit random.Rng) -> Model) -> List
     }
 
     best = model.best_move()
-    expect mover.uncovered() == model.uncovered()
     expect mover.propose() == best.map(legs => as_move(legs, model.gain(legs)))
     take_step(edit rng, edit model, edit mover, best)
   }
@@ -413,4 +449,53 @@ test "it agrees on fleets of 25 to 69, and moves the later vehicles too" {
   proposals = indexes(40).flat_map(seed => compare_exercise(seed, large_model))
   expect proposals.count(proposal => proposal.move.lead.vehicle > 20) > 20
   expect proposals.any(proposal => proposal.move.backfill is not none)
+}
+
+fn with_random_limits(edit rng: random.Rng, settings: Settings) -> Settings {
+  Settings { ..settings, max_moves: u32(rng.below(5)) }
+}
+
+// Plays an exercise in which the demand keeps shifting and most moves are taken, so that crews run
+// into the limits. Returns the obstacles that came up.
+fn compare_restless_exercise(seed: Int) -> List<Obstacle> {
+  var rng = random.new(seed), model = small_model(edit rng), obstacles = List<Obstacle>()
+  var mover = Mover.new(model.demand, model.travel, model.posts, model.fleet, model.settings, 0)
+  for round in 0..30 {
+    model.demand = small_numbers(edit rng, model.demand.size, 12)
+    mover.set_demand(model.demand)
+    if round % 10 == 0 {
+      model.settings = with_random_limits(edit rng, model.settings)
+    }
+
+    mover.set_settings(model.settings)
+
+    best = model.best_move()
+    expect mover.propose() == best.map(legs => as_move(legs, model.gain(legs)))
+    if mover.propose() is some(move) { check_promise(model, mover, move) }
+
+    if rng.choice(model.every_move().filter(legs => model.is_worthwhile(legs))) is some(legs) {
+      if model.limits_on(legs).first() is some(limit) {
+        expect mover.accept(as_move(legs, 0)) fails limit
+        obstacles.push(limit)
+      } else {
+        mover.accept(as_move(legs, 0))
+        model.carry_out(legs)
+      }
+    }
+
+    take_step(edit rng, edit model, edit mover, best)
+    check_agreement(model, mover)
+  }
+
+  obstacles
+}
+
+test "it agrees about the limits in any restless exercise" (seed: Int) {
+  _ = compare_restless_exercise(seed)
+}
+
+test "it agrees in a fixed set of restless exercises, which meets each limit often" {
+  set_time_limit(120s)
+  obstacles = indexes(400).flat_map(seed => compare_restless_exercise(seed))
+  expect obstacles.count(obstacle => obstacle is :out_of_moves(_)) > 100
 }
