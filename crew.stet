@@ -9,6 +9,15 @@ pub data Crew {
   workload: Seconds = 0,
   // Where each move of this shift has taken it from, in order.
   taken_from: List<DistrictId> = [],
+  // Its latest spell of settling, which may have run out.
+  spell: Spell? = none,
+}
+
+pub data Spell {
+  // The position in `taken_from` of the move that began it.
+  first_move: Size,
+  // This may be past the end of the clock's range.
+  last_second: Int,
 }
 
 // Returns the workload after some more time in the same status.
@@ -34,13 +43,30 @@ pub fn Crew.is_out_of_moves(self, max_moves: u32) -> Bool {
   max_moves != 0 and @move_count() >= max_moves
 }
 
+// Returns the spell of settling that the crew is in, if any.
+pub fn Crew.spell_at(self, now: Seconds) -> Spell? {
+  spell = try @spell
+  if now <= spell.last_second { spell } else { none }
+}
+
+// Whether the crew is settling, and a move in this spell has taken it from the post.
+pub fn Crew.has_just_left(self, post: DistrictId, now: Seconds) -> Bool {
+  proved require if @spell is some(spell) { spell.first_move <= @taken_from.size }
+
+  @spell_at(now) is some(spell) and @taken_from[spell.first_move..].has(post)
+}
+
 pub fn Crew.report(edit self, status: Status) {
   // Whoever takes over a vehicle that's been off duty starts fresh.
   if status is :off_duty { self = Crew { status } } else { @status = status }
+  if status is :on_call(_) { @spell = none }
 }
 
 // Begins a drive that a move asks for.
-pub fn Crew.set_off(edit self, drive: Drive) {
+pub fn Crew.set_off(edit self, drive: Drive, now: Seconds, settle_time: Seconds) {
+  first_move = @spell_at(now)?.first_move else @taken_from.size
+  last_second = Int(now) + settle_time
+  @spell = if settle_time == 0 { none } else { Spell { first_move, last_second } }
   @taken_from.push(if @status is :driving(earlier) { earlier.destination } else { drive.district })
   @status = :driving(drive)
 }

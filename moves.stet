@@ -23,6 +23,7 @@ fn Move.last_leg(self) -> Leg { @backfill else @lead }
 // The fields are in order of importance, and less is better.
 data Rank {
   spared_crews: Int = 0,
+  settling_crews: Int = 0,
   forgone_gain: Int,
   vehicles: Int = 0,
   drive: Int = 0,
@@ -216,7 +217,7 @@ fn Mover.send(edit self, leg: Leg) {
   proved require @allows(leg)
 
   drive = Drive { district: @start_of(leg), destination: leg.post }
-  @crews[leg.vehicle].set_off(drive)
+  @crews[leg.vehicle].set_off(drive, @now, @settings.settle_time)
 }
 
 // Why a move can't be made.
@@ -232,6 +233,8 @@ pub type Obstacle =
   | too_little_gain
   // The crew's move count has reached `max_moves`.
   | out_of_moves(VehicleId)
+  // The crew is settling, and a move in this spell of settling has taken it from that post.
+  | sent_back(VehicleId)
 
 fn Mover.obstacle_to(self, leg: Leg) -> Obstacle? {
   claim (result is none) == @is_fair_leg(leg)
@@ -277,6 +280,7 @@ fn Mover.rank(self, move: Move) -> Rank {
 inline fn Mover.add_costs(self, edit rank: Rank, leg: Leg) {
   crew = @crews[leg.vehicle]
   if crew.is_spared(@settings.tired_after) { rank.spared_crews += 1 }
+  if crew.spell_at(@now) is not none { rank.settling_crews += 1 }
   rank.vehicles += 1
   rank.drive += @town.travel_time(@start_of(leg), leg.post)
   rank.workload += crew.workload

@@ -27,6 +27,9 @@ pub data Settings {
   tired_after: Seconds,
   // How long a dispatcher's refusal lasts.
   refusal_time: Seconds,
+  // How long a crew is settling after a move, or 0 for not at all. While it's settling, other crews
+  // are moved first, and it isn't sent back to a post that it has just been moved from.
+  settle_time: Seconds = 0,
   // How many moves a crew may be given before it next goes off duty, or 0 for any number.
   max_moves: u32 = 0,
 }
@@ -48,6 +51,9 @@ pub type Mover {
   claim every crew in @crews { crew.status.unknown_district(@town) is none }
   // So a workload can't overflow before the clock does.
   claim every crew in @crews { crew.workload <= @now }
+  claim every crew in @crews {
+    if crew.spell is some(spell) { spell.first_move <= crew.taken_from.size }
+  }
   // Only the simulator's report changes what a busy crew is doing.
   claim every pub method except [report] {
     @crews.size == (old @crews).size and every vehicle, crew in old @crews {
@@ -187,6 +193,13 @@ export fn Mover.workload(self, vehicle: VehicleId) -> Seconds? {
 export fn Mover.move_count(self, vehicle: VehicleId) -> Int? {
   crew = try @crews.get(vehicle)
   crew.move_count()
+}
+
+// Returns the last second of a crew's settling, which may be past the end of the clock's range.
+// It's none if the crew isn't settling, or there's no such vehicle.
+export fn Mover.settling_until(self, vehicle: VehicleId) -> Int? {
+  crew = try @crews.get(vehicle)
+  crew.spell_at(@now)?.last_second
 }
 
 fn Mover.vehicles(self) -> List<VehicleId> { List.filled_by(@crews.size, vehicle => vehicle) }

@@ -508,7 +508,13 @@ test "a refusal of something that doesn't exist is an error" {
   )
 }
 
-const limited = Settings { ..usual, response_time: 300, max_drive: 600, max_moves: 3 }
+const limited = Settings {
+  ..usual,
+  response_time: 300,
+  max_drive: 600,
+  settle_time: 900,
+  max_moves: 3,
+}
 
 // Four districts with posts, 400 seconds apart. Vehicle 0 is idle at 0, and vehicle 1 is off duty.
 fn square(settings: Settings = limited) -> Mover {
@@ -568,4 +574,109 @@ test "a crew that's out of moves still covers its districts" {
   var mover = opening(Settings { ..limited, max_moves: 1 })
   mover.report(1, :idle(3))
   expect mover.uncovered() == [0, 2] and mover.propose() is none
+}
+
+test "a move leaves its crew settling for the time that was set, last second included" {
+  var mover = opening()
+  expect mover.move_count(0) == 1 and mover.settling_until(each(-1, 1, 2)) is none
+  mover.set_settings(Settings { ..limited, settle_time: each(u32(0), 60, 9000) })
+  mover.advance_to(900)
+  expect mover.settling_until(0) == 900
+  mover.advance_to(901)
+  expect mover.settling_until(0) is none
+}
+
+test "a further move restarts settling with the latest setting, even a lower one" {
+  (settle_time, until) = each<(Seconds, Int?)>((900, 1400), (60, 560), (0, none))
+  var mover = opening()
+  mover.set_settings(Settings { ..limited, settle_time })
+  mover.advance_to(500)
+  mover.set_demand([0, 50, 200, 0])
+  expect mover.accept_all() == [single(0, 2, 150)]
+  expect mover.settling_until(0) == until
+}
+
+test "of reports, only a call or going off duty ends settling, and none starts it" {
+  var mover = opening()
+  for status in [driving(1, 2), meal(2, true), meal(2, false), :idle(2)] {
+    mover.report(0, status)
+    expect mover.settling_until(0) == 900
+  }
+
+  mover.report(0, each(Status.off_duty, :on_call(none), call_until(60, 1)))
+  mover.report(0, driving(1, 2))
+  expect mover.settling_until(0) is none
+}
+
+test "settling that outlasts the clock's range doesn't wrap around" {
+  var mover = square()
+  mover.advance_to(u32.max_value() - 1)
+  mover.accept(single(0, 1, 50))
+  mover.advance_to(u32.max_value())
+  expect mover.settling_until(0) == Int(u32.max_value()) + 899
+}
+
+test "a crew isn't sent back to any post that it has left in this spell of settling" {
+  var mover = opening()
+  mover.advance_to(500)
+  mover.set_demand([0, 50, 200, 0])
+  expect mover.accept_all() == [single(0, 2, 150)]
+  mover.advance_to(1400)
+  mover.set_demand([1000, 50, 200, 0])
+  expect mover.propose() is none
+  expect mover.accept(single(0, 0, 800)) fails :sent_back(0)
+  mover.advance_to(1401)
+  expect mover.propose() == single(0, 0, 800)
+}
+
+test "a new spell forgets the posts of the last one" {
+  (now, proposal) = each<(Seconds, Move?)>((900, none), (901, single(0, 0, 800)))
+  var mover = opening()
+  mover.advance_to(now)
+  mover.set_demand([0, 50, 200, 0])
+  expect mover.accept_all() == [single(0, 2, 150)]
+  mover.set_demand([1000, 50, 200, 0])
+  expect mover.propose() == proposal
+}
+
+test "a crew can be sent back after a call, but not after a break" {
+  var mover = opening()
+  mover.set_demand([90, 50, 0, 0])
+  mover.report(0, meal(1, true))
+  mover.report(0, :idle(1))
+  expect mover.accept(single(0, 0, 40)) fails :sent_back(0)
+  mover.report(0, :on_call(none))
+  mover.report(0, :idle(1))
+  expect mover.propose() == single(0, 0, 40)
+  expect mover.settling_until(0) is none and mover.move_count(0) == 1
+}
+
+test "a move takes a driving vehicle from its destination, even one that's far off or cut off" {
+  var mover = square()
+  mover.set_time(0, 3, each(u32(400), 601, no_route))
+  mover.report(0, driving(0, 3))
+  expect mover.accept_all() == [single(0, 1, 50)]
+  mover.report(0, :idle(1))
+  mover.set_demand([500, 50, 0, 1000])
+  expect mover.accept(single(0, 3, 950)) fails :sent_back(0)
+  expect mover.propose() == single(0, 0, 450)
+}
+
+test "a chain closes a gap that its second vehicle can't be sent back to" {
+  var mover = opening()
+  mover.report(1, :idle(2))
+  mover.set_demand([400, 50, 500, 0])
+  expect mover.accept_all() == [chain((1, 0), (0, 2), 350)]
+}
+
+test "a settled crew goes before a settling one, and that before one at a meal" {
+  var mover = opening()
+  mover.report(1, :idle(3))
+  mover.set_demand([0, 50, 300, 270])
+  expect mover.propose() == single(1, 2, 30)
+  mover.report(1, meal(0, false))
+  mover.set_demand([0, 50, 300, 0])
+  expect mover.propose() == single(0, 2, 250)
+  mover.set_settings(Settings { ..limited, max_moves: 1 })
+  expect mover.propose() == single(1, 2, 300)
 }

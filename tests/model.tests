@@ -17,6 +17,10 @@ data Model {
   fleet: List<Status>,
   workloads: List<Int>,
   move_counts: List<Int>,
+  // How many more seconds each crew is settling for, this one included.
+  settling_for: List<Int>,
+  // Each vehicle and post that it can't go back to. They're forgotten when the settling ends.
+  left_behind: List<Leg> = [],
   settings: Settings,
   now: Int = 0,
   // Each refusal, with its last second.
@@ -131,6 +135,10 @@ fn Model.limits_on(self, legs: [Leg]) -> List<Obstacle> {
     }
   }
 
+  for leg in legs {
+    if @left_behind.has(leg) { limits.push(:sent_back(leg.vehicle)) }
+  }
+
   limits
 }
 
@@ -150,7 +158,8 @@ fn Model.has_obstacle(self, legs: [Leg], obstacle: Obstacle) -> Bool {
       legs.any(leg => leg.vehicle == vehicle and @time(@start(leg), leg.post) > @settings.max_drive)
     :refused(leg) => legs.has(leg) and @is_refused(leg)
     :too_little_gain => @is_allowed(legs) and @gain(legs) <= @settings.threshold
-    :out_of_moves(_) => @is_worthwhile(legs) and @limits_on(legs).first() == obstacle
+    :out_of_moves(_) | :sent_back(_) =>
+      @is_worthwhile(legs) and @limits_on(legs).first() == obstacle
   }
 }
 
@@ -173,6 +182,7 @@ fn Model.best_move(self) -> List<Leg>? {
         legs.count(leg => {
           @workloads[leg.vehicle] > @settings.tired_after or @fleet[leg.vehicle] is :on_break(_)
         }),
+        legs.count(leg => @settling_for[leg.vehicle] > 0),
         -@gain(legs),
         legs.size,
         legs.sum(leg => @time(@start(leg), leg.post)),
@@ -182,21 +192,35 @@ fn Model.best_move(self) -> List<Leg>? {
     )
 }
 
+fn Model.stop_settling(edit self, vehicle: Int) {
+  @settling_for[vehicle] = 0
+  @left_behind.retain(leg => leg.vehicle != vehicle)
+}
+
 fn Model.tick(edit self) {
   @now += 1
   for vehicle in 0..@fleet.size {
     if @fleet[vehicle] is :on_call(_) | :driving(_) { @workloads[vehicle] += 1 }
     if @fleet[vehicle] is :on_break(_) and @workloads[vehicle] > 0 { @workloads[vehicle] -= 1 }
+    if @settling_for[vehicle] > 1 { @settling_for[vehicle] -= 1 } else { @stop_settling(vehicle) }
   }
 }
 
 fn Model.carry_out(edit self, legs: [Leg]) {
-  for leg in legs { @move_counts[leg.vehicle] += 1 }
+  for leg in legs {
+    @move_counts[leg.vehicle] += 1
+    from = if @fleet[leg.vehicle] is :driving(drive) { drive.destination } else { @start(leg) }
+    @left_behind.push(Leg { vehicle: leg.vehicle, post: from })
+    @settling_for[leg.vehicle] = @settings.settle_time + 1
+    if @settings.settle_time == 0 { @stop_settling(leg.vehicle) }
+  }
+
   @fleet = @fleet_after(legs)
 }
 
 fn Model.report(edit self, vehicle: Int, status: Status) {
   @fleet[vehicle] = status
+  if status is :off_duty | :on_call(_) { @stop_settling(vehicle) }
   if status is :off_duty {
     @workloads[vehicle] = 0
     @move_counts[vehicle] = 0
@@ -259,6 +283,7 @@ fn random_model(edit rng: random.Rng, size: Size, vehicles: Size, most_posts: Si
     fleet: List.filled_by(vehicles, _ => random_status(edit rng, size, 0)),
     workloads: List.filled(vehicles, 0),
     move_counts: List.filled(vehicles, 0),
+    settling_for: List.filled(vehicles, 0),
     settings: random_settings(edit rng),
   }
 }
@@ -400,6 +425,8 @@ fn check_agreement(model: Model, mover: Mover) {
     expect mover.status(vehicle) == status
     expect mover.workload(vehicle) == u32(model.workloads[vehicle])
     expect mover.move_count(vehicle) == model.move_counts[vehicle]
+    seconds = model.settling_for[vehicle]
+    expect mover.settling_until(vehicle) == if seconds > 0 { model.now + seconds - 1 } else { none }
   }
 }
 
@@ -452,7 +479,7 @@ test "it agrees on fleets of 25 to 69, and moves the later vehicles too" {
 }
 
 fn with_random_limits(edit rng: random.Rng, settings: Settings) -> Settings {
-  Settings { ..settings, max_moves: u32(rng.below(5)) }
+  Settings { ..settings, settle_time: u32(rng.below(6)), max_moves: u32(rng.below(5)) }
 }
 
 // Plays an exercise in which the demand keeps shifting and most moves are taken, so that crews run
@@ -496,6 +523,7 @@ test "it agrees about the limits in any restless exercise" (seed: Int) {
 
 test "it agrees in a fixed set of restless exercises, which meets each limit often" {
   set_time_limit(120s)
-  obstacles = indexes(400).flat_map(seed => compare_restless_exercise(seed))
+  obstacles = indexes(1000).flat_map(seed => compare_restless_exercise(seed))
   expect obstacles.count(obstacle => obstacle is :out_of_moves(_)) > 100
+  expect obstacles.count(obstacle => obstacle is :sent_back(_)) > 100
 }
