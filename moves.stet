@@ -135,8 +135,8 @@ fn Mover.best_route(
     if other.lead.post == post and other.donor() == donor { @rules_out(result, other) }
   }
 
-  // No route gets round this, so don't try every chain.
-  if @is_out_of_moves(donor) { return none }
+  // No route gets round these, so don't try every chain.
+  if @is_out_of_moves(donor) or @disturbs_lightly(donor, gain) { return none }
 
   // A chain would only disturb another crew for the same gain.
   direct = Move { lead: Leg { vehicle: donor, post }, gain }
@@ -198,8 +198,9 @@ export fn Mover.accept(edit self, move: Move) fails Obstacle {
   post = move.lead.post
   closed = @demand_within_reach(post, @gaps())
   opened = @demand_out_of_reach(post, @held_only_by(move.last_leg().vehicle))
-  if closed - opened <= @settings.threshold { fail :too_little_gain }
-  if @limit_on(move) is some(obstacle) { fail obstacle }
+  gain = closed - opened
+  if gain <= @settings.threshold { fail :too_little_gain }
+  if @limit_on(Move { ..move, gain }) is some(obstacle) { fail obstacle }
 
   @send(move.lead)
   if move.backfill is some(backfill) { @send(backfill) }
@@ -235,6 +236,8 @@ pub type Obstacle =
   | out_of_moves(VehicleId)
   // The crew is settling, and a move in this spell of settling has taken it from that post.
   | sent_back(VehicleId)
+  // The crew is settling, tired or at a meal, and the gain doesn't pass `urgent_threshold`.
+  | not_urgent(VehicleId)
 
 fn Mover.obstacle_to(self, leg: Leg) -> Obstacle? {
   claim (result is none) == @is_fair_leg(leg)

@@ -30,6 +30,9 @@ pub data Settings {
   // How long a crew is settling after a move, or 0 for not at all. While it's settling, other crews
   // are moved first, and it isn't sent back to a post that it has just been moved from.
   settle_time: Seconds = 0,
+  // A move of a crew that's settling, tired or at a meal has to gain more than this, as well as
+  // more than `threshold`.
+  urgent_threshold: Demand = 0,
   // How many moves a crew may be given before it next goes off duty, or 0 for any number.
   max_moves: u32 = 0,
 }

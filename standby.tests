@@ -513,6 +513,7 @@ const limited = Settings {
   response_time: 300,
   max_drive: 600,
   settle_time: 900,
+  urgent_threshold: 100,
   max_moves: 3,
 }
 
@@ -679,4 +680,61 @@ test "a settled crew goes before a settling one, and that before one at a meal" 
   expect mover.propose() == single(0, 2, 250)
   mover.set_settings(Settings { ..limited, max_moves: 1 })
   expect mover.propose() == single(1, 2, 300)
+}
+
+test "a settling crew is moved only for a gain that passes the urgent threshold" {
+  var mover = opening()
+  mover.set_demand([0, 50, 150, 0])
+  expect mover.propose() is none and mover.uncovered() == [0, 2, 3]
+  expect mover.accept(single(0, 2, each(100, 9999))) fails :not_urgent(0)
+  mover.set_demand([0, 50, 151, 0])
+  expect mover.propose() == single(0, 2, 101)
+
+  mover.set_demand([0, 50, 150, 0])
+  mover.set_settings(Settings { ..limited, settle_time: 60 })
+  mover.advance_to(900)
+  expect mover.propose() is none
+  mover.advance_to(901)
+  expect mover.propose() == single(0, 2, 100)
+}
+
+test "so is a tired crew" {
+  (free_at, proposal) = each<(Seconds, Move?)>((3600, single(0, 1, 100)), (3601, none))
+  var mover = square()
+  mover.set_demand([0, 100, 0, 0])
+  mover.work(0, free_at)
+  expect mover.propose() == proposal
+  mover.set_settings(Settings { ..limited, urgent_threshold: 0 })
+  expect mover.propose() == single(0, 1, 100)
+}
+
+test "and so is a crew at a meal" {
+  var mover = square()
+  mover.report(0, meal(0, false))
+  expect mover.propose() is none
+  expect mover.accept(single(0, 1, 50)) fails :not_urgent(0)
+  mover.set_demand([0, 101, 0, 0])
+  expect mover.propose() == single(0, 1, 101)
+}
+
+test "an urgent gain still has to pass the ordinary threshold" {
+  var mover = opening()
+  mover.set_settings(Settings { ..limited, threshold: 150 })
+  mover.set_demand([0, 50, 200, 0])
+  expect mover.propose() is none
+  expect mover.accept(single(0, 2, 150)) fails :too_little_gain
+}
+
+test "the limits come after the other obstacles, in their order, and the lead's first" {
+  // Vehicle 1 is at a meal at post 0, which vehicle 0 has just left.
+  var mover = opening()
+  mover.report(1, meal(0, false))
+  mover.set_demand([0, 50, 90, 0])
+  expect mover.accept(chain((0, 2), (1, 1), 90)) fails :not_urgent(0)
+  expect mover.accept(chain((1, 2), (0, 0), 40)) fails :sent_back(0)
+  mover.set_settings(Settings { ..limited, max_moves: 1 })
+  expect mover.accept(chain((1, 2), (0, 0), 40)) fails :out_of_moves(0)
+  expect mover.accept(chain((0, 3), (1, 1), 0)) fails :too_little_gain
+  mover.refuse(:vehicle(1))
+  expect mover.accept(chain((0, 2), (1, 1), 90)) fails :refused(Leg { vehicle: 1, post: 1 })
 }

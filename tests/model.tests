@@ -126,6 +126,10 @@ fn Model.is_worthwhile(self, legs: [Leg]) -> Bool {
   @is_allowed(legs) and @gain(legs) > @settings.threshold
 }
 
+fn Model.is_spared(self, vehicle: Int) -> Bool {
+  @workloads[vehicle] > @settings.tired_after or @fleet[vehicle] is :on_break(_)
+}
+
 // Lists each limit that a move meets, in the order that they're reported.
 fn Model.limits_on(self, legs: [Leg]) -> List<Obstacle> {
   var limits = List<Obstacle>()
@@ -137,6 +141,13 @@ fn Model.limits_on(self, legs: [Leg]) -> List<Obstacle> {
 
   for leg in legs {
     if @left_behind.has(leg) { limits.push(:sent_back(leg.vehicle)) }
+  }
+
+  for leg in legs {
+    if (@settling_for[leg.vehicle] > 0 or @is_spared(leg.vehicle))
+        and not @gain(legs) > @settings.urgent_threshold {
+      limits.push(:not_urgent(leg.vehicle))
+    }
   }
 
   limits
@@ -158,7 +169,7 @@ fn Model.has_obstacle(self, legs: [Leg], obstacle: Obstacle) -> Bool {
       legs.any(leg => leg.vehicle == vehicle and @time(@start(leg), leg.post) > @settings.max_drive)
     :refused(leg) => legs.has(leg) and @is_refused(leg)
     :too_little_gain => @is_allowed(legs) and @gain(legs) <= @settings.threshold
-    :out_of_moves(_) | :sent_back(_) =>
+    :out_of_moves(_) | :sent_back(_) | :not_urgent(_) =>
       @is_worthwhile(legs) and @limits_on(legs).first() == obstacle
   }
 }
@@ -179,9 +190,7 @@ fn Model.best_move(self) -> List<Leg>? {
     .filter(legs => @is_acceptable(legs))
     .min_by(
       legs => (
-        legs.count(leg => {
-          @workloads[leg.vehicle] > @settings.tired_after or @fleet[leg.vehicle] is :on_break(_)
-        }),
+        legs.count(leg => @is_spared(leg.vehicle)),
         legs.count(leg => @settling_for[leg.vehicle] > 0),
         -@gain(legs),
         legs.size,
@@ -479,7 +488,12 @@ test "it agrees on fleets of 25 to 69, and moves the later vehicles too" {
 }
 
 fn with_random_limits(edit rng: random.Rng, settings: Settings) -> Settings {
-  Settings { ..settings, settle_time: u32(rng.below(6)), max_moves: u32(rng.below(5)) }
+  Settings {
+    ..settings,
+    settle_time: u32(rng.below(6)),
+    urgent_threshold: u32(rng.below(12)),
+    max_moves: u32(rng.below(5)),
+  }
 }
 
 // Plays an exercise in which the demand keeps shifting and most moves are taken, so that crews run
@@ -526,4 +540,5 @@ test "it agrees in a fixed set of restless exercises, which meets each limit oft
   obstacles = indexes(1000).flat_map(seed => compare_restless_exercise(seed))
   expect obstacles.count(obstacle => obstacle is :out_of_moves(_)) > 100
   expect obstacles.count(obstacle => obstacle is :sent_back(_)) > 100
+  expect obstacles.count(obstacle => obstacle is :not_urgent(_)) > 100
 }
