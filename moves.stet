@@ -187,6 +187,20 @@ export fn Mover.accept(edit self, move: Move) fails Obstacle {
     @covered_demand() > (old self).covered_demand() + @settings.threshold
   }
 
+  gain = @check_move(move)
+  if @limit_on(Move { ..move, gain }) is some(obstacle) { fail obstacle }
+  @carry_out(move)
+}
+
+// Accepts a move in spite of `out_of_moves`, `sent_back` and `not_urgent`. Any other obstacle still
+// stops it. It counts, and starts settling, like any accepted move.
+export fn Mover.insist(edit self, move: Move) fails Obstacle {
+  _ = @check_move(move)
+  @carry_out(move)
+}
+
+// Returns a move's gain, or fails if anything but the limits is in its way.
+fn Mover.check_move(self, move: Move) -> Int fails Obstacle {
   if @is_led_from_far_off(move) { fail :not_a_move }
   if @obstacle_to(move.lead) is some(obstacle) { fail obstacle }
   if move.backfill is some(backfill) {
@@ -200,7 +214,11 @@ export fn Mover.accept(edit self, move: Move) fails Obstacle {
   opened = @demand_out_of_reach(post, @held_only_by(move.last_leg().vehicle))
   gain = closed - opened
   if gain <= @settings.threshold { fail :too_little_gain }
-  if @limit_on(Move { ..move, gain }) is some(obstacle) { fail obstacle }
+  gain
+}
+
+fn Mover.carry_out(edit self, move: Move) {
+  proved require @is_fair(move)
 
   @send(move.lead)
   if move.backfill is some(backfill) { @send(backfill) }

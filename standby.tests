@@ -738,3 +738,56 @@ test "the limits come after the other obstacles, in their order, and the lead's 
   mover.refuse(:vehicle(1))
   expect mover.accept(chain((0, 2), (1, 1), 90)) fails :refused(Leg { vehicle: 1, post: 1 })
 }
+
+test "the dispatcher can insist on a move that's beyond a crew's allowance" {
+  var mover = opening(Settings { ..limited, max_moves: 1 })
+  mover.advance_to(901)
+  mover.set_demand([0, 50, 1000, 0])
+  mover.insist(single(0, 2, 950))
+  expect mover.status(0) == driving(1, 2)
+  expect mover.move_count(0) == 2 and mover.settling_until(0) == 1801
+
+  mover.report(0, :off_duty)
+  mover.report(0, :idle(1))
+  expect mover.move_count(0) == 0 and mover.settling_until(0) is none
+  expect mover.propose() == single(0, 2, 950)
+}
+
+test "a crew that the dispatcher sends back isn't then sent forth again" {
+  var mover = opening()
+  mover.set_demand([1000, 50, 0, 0])
+  mover.insist(single(0, 0, 950))
+  mover.set_demand([0, 1000, 0, 0])
+  expect mover.accept(single(0, 1, 1000)) fails :sent_back(0)
+}
+
+test "insisting on a chain counts for both crews, and leaves both settling" {
+  var mover = opening()
+  mover.set_time(1, 3, 800)
+  mover.report(1, :idle(2))
+  mover.set_demand([0, 50, 500, 130])
+  expect mover.propose() is none
+  expect mover.accept(chain((1, 3), (0, 2), 80)) fails :not_urgent(0)
+  mover.insist(chain((1, 3), (0, 2), 80))
+  expect mover.move_count(0) == 2 and mover.move_count(1) == 1
+  expect mover.settling_until(0) == 900 and mover.settling_until(1) == 900
+}
+
+test "insisting doesn't get past a refusal or the threshold" {
+  var mover = opening()
+  mover.set_demand([0, 50, 150, 0])
+  mover.refuse(:post(2))
+  expect mover.propose() is none
+  expect mover.insist(single(0, 2, 100)) fails :refused(Leg { vehicle: 0, post: 2 })
+  expect mover.move_count(0) == 1
+  expect mover.insist(single(0, 3, 100)) fails :too_little_gain
+  expect mover.move_count(0) == 1
+}
+
+test "a crew that isn't available can't be moved even by insisting" {
+  var mover = opening()
+  mover.set_demand([0, 50, 150, 0])
+  mover.report(0, each(meal(1, true), :on_call(none)))
+  expect mover.insist(single(0, 2, 100)) fails :unavailable(0)
+  expect mover.move_count(0) == 1
+}

@@ -297,24 +297,31 @@ fn random_model(edit rng: random.Rng, size: Size, vehicles: Size, most_posts: Si
   }
 }
 
+fn random_move(edit rng: random.Rng, model: Model) -> List<Leg> {
+  rng.choice(model.every_move()) else panic("there's a vehicle and a post")
+}
+
+fn try_move(edit model: Model, edit mover: Mover, legs: [Leg], is_insisting: Bool) {
+  was_accepted = {
+    if is_insisting { mover.insist(as_move(legs, 0)) } else { mover.accept(as_move(legs, 0)) }
+    true
+  } catch obstacle {
+    expect model.has_obstacle(legs, obstacle)
+    false
+  }
+
+  expect was_accepted
+    == if is_insisting { model.is_worthwhile(legs) } else { model.is_acceptable(legs) }
+  if was_accepted { model.carry_out(legs) }
+}
+
 // Does one random thing to both. `proposal` is the best move, if there is one.
 fn take_step(edit rng: random.Rng, edit model: Model, edit mover: Mover, proposal: List<Leg>?) {
   size = model.demand.size
-  any_move = rng.choice(model.every_move()) else panic("there's a vehicle and a post")
+  any_move = random_move(edit rng, model)
   legs = if rng.chance(0.5) { proposal else any_move } else { any_move }
   match rng.below(10) {
-    0 | 1 => {
-      was_accepted = {
-        mover.accept(as_move(legs, 0))
-        true
-      } catch obstacle {
-        expect model.has_obstacle(legs, obstacle)
-        false
-      }
-
-      expect was_accepted == model.is_acceptable(legs)
-      if was_accepted { model.carry_out(legs) }
-    }
+    0 | 1 => try_move(edit model, edit mover, legs, is_insisting: false)
     2 => {
       leg = legs[rng.below(legs.size)]
       refusal = [Refusal.leg(leg), :vehicle(leg.vehicle), :post(leg.post)][rng.below(3)]
@@ -386,8 +393,10 @@ fn make_mistake(edit rng: random.Rng, model: Model, edit mover: Mover) {
     else => {
       bad = [Leg { vehicle: no_vehicle, post }, Leg { vehicle, post: no_post }][rng.below(2)]
       expect mover.accept(as_move([bad], 0)) fails :not_a_move
+      expect mover.insist(as_move([bad], 0)) fails :not_a_move
       if mover.propose() is some(move) {
         expect mover.accept(as_move([move.lead, bad], 0)) fails :not_a_move
+        expect mover.insist(as_move([move.lead, bad], 0)) fails :not_a_move
       }
     }
   }
@@ -518,11 +527,13 @@ fn compare_restless_exercise(seed: Int) -> List<Obstacle> {
       if model.limits_on(legs).first() is some(limit) {
         expect mover.accept(as_move(legs, 0)) fails limit
         obstacles.push(limit)
-      } else {
-        mover.accept(as_move(legs, 0))
-        model.carry_out(legs)
       }
+
+      try_move(edit model, edit mover, legs, is_insisting: rng.chance(0.3))
     }
+
+    any_move = random_move(edit rng, model)
+    try_move(edit model, edit mover, any_move, is_insisting: true)
 
     take_step(edit rng, edit model, edit mover, best)
     check_agreement(model, mover)
