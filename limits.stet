@@ -2,6 +2,33 @@
 
 part of standby
 
+// Whether a search keeps to the limits, or looks for a move to insist on.
+type Limits = kept | waived
+
+// A move that only the limits stop.
+pub data HeldBack {
+  move: Move,
+  // What accepting it would fail with, which is `out_of_moves`, `sent_back` or `not_urgent`.
+  obstacle: Obstacle,
+}
+
+// When there's no proposal, returns the best move that only the limits stop, so that the dispatcher
+// can decide whether to insist on it. It's none if there's a proposal, or no such move. It changes
+// nothing.
+export fn Mover.held_back(self) -> HeldBack? {
+  if @propose() is not none { return none }
+
+  move = try @best_move(:waived)
+  obstacle = @limit_on(move) else panic("a move within the limits would have been proposed")
+  HeldBack { move, obstacle }
+}
+
+fn Mover.clears(self, move: Move, limits: Limits) -> Bool {
+  proved require @is_fair(move)
+
+  limits is :waived or @limit_on(move) is none
+}
+
 // Returns the first limit that stops a move, given that its `gain` is right.
 fn Mover.limit_on(self, move: Move) -> Obstacle? {
   proved require @is_fair(move)

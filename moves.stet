@@ -57,6 +57,10 @@ export fn Mover.propose(self) -> Move? {
     }
   }
 
+  @best_move(:kept)
+}
+
+fn Mover.best_move(self, limits: Limits) -> Move? {
   gaps = @gaps()
   held = List.filled_by(@crews.size, vehicle => @held_only_by(vehicle))
 
@@ -65,7 +69,7 @@ export fn Mover.propose(self) -> Move? {
     invariant if best is some(move) { @is_candidate(move) }
     invariant every other: Move { _rest.has(other.lead.post) or @rules_out(best, other) }
 
-    if @best_move_to(post, gaps, held) is some(move) { best = @better(best, move) }
+    if @best_move_to(post, gaps, held, limits) is some(move) { best = @better(best, move) }
   }
 
   prove every other: Move {
@@ -84,6 +88,7 @@ fn Mover.best_move_to(
   post: DistrictId,
   gaps: [DistrictId],
   held: [List<DistrictId>],
+  limits: Limits,
 ) -> Move? {
   proved require @town.has(post), gaps == @all_gaps(), @is_on_map(gaps), held.size == @crews.size
   proved require every vehicle, districts in held {
@@ -109,7 +114,7 @@ fn Mover.best_move_to(
     gain = closed - @demand_out_of_reach(post, districts)
     if gain <= @settings.threshold { continue }
 
-    if @best_route(donor, post, leads, gain) is some(move) { best = @better(best, move) }
+    if @best_route(donor, post, leads, gain, limits) is some(move) { best = @better(best, move) }
   }
 
   best
@@ -123,6 +128,7 @@ fn Mover.best_route(
   post: DistrictId,
   leads: [VehicleId],
   gain: Int,
+  limits: Limits,
 ) -> Move? {
   proved require gain == @closed_by(post) - @opened_by(donor, post), gain > @settings.threshold
   proved require every vehicle in leads { @allows(Leg { vehicle, post }) }
@@ -136,11 +142,11 @@ fn Mover.best_route(
   }
 
   // No route gets round these, so don't try every chain.
-  if @is_out_of_moves(donor) or @disturbs_lightly(donor, gain) { return none }
+  if limits is :kept and (@is_out_of_moves(donor) or @disturbs_lightly(donor, gain)) { return none }
 
   // A chain would only disturb another crew for the same gain.
   direct = Move { lead: Leg { vehicle: donor, post }, gain }
-  if @allows(direct.lead) and @limit_on(direct) is none { return direct }
+  if @allows(direct.lead) and @clears(direct, limits) { return direct }
 
   var best: Move? = none
   for at, vehicle in leads {
@@ -157,7 +163,7 @@ fn Mover.best_route(
     if not @allows(backfill) { continue }
 
     chain = Move { lead: Leg { vehicle, post }, backfill, gain }
-    if @limit_on(chain) is none { best = @better(best, chain) }
+    if @clears(chain, limits) { best = @better(best, chain) }
   }
 
   best

@@ -537,6 +537,12 @@ fn Mover.set_time(edit self, from: DistrictId, to: DistrictId, time: Seconds) {
   @set_travel(travel)
 }
 
+// Expects that there's no proposal, and that this move is held back for the reason `accept` gives.
+fn Mover.expect_held_back(edit self, move: Move, obstacle: Obstacle) {
+  expect @propose() is none and @held_back() == HeldBack { move, obstacle }
+  expect @accept(move) fails obstacle
+}
+
 test "a move counts for each of its crews, whatever the settings" {
   var mover = long_street()
   expect mover.move_count(0) == 0 and mover.move_count(each(-1, 2)) is none
@@ -559,8 +565,7 @@ test "a crew that's out of moves stays put until its next shift, or a higher all
   var mover = opening(Settings { ..limited, max_moves: 1 })
   mover.advance_to(901)
   mover.set_demand([0, 50, 1000, 0])
-  expect mover.propose() is none
-  expect mover.accept(single(0, 2, 950)) fails :out_of_moves(0)
+  mover.expect_held_back(single(0, 2, 950), :out_of_moves(0))
   if each(true, false) {
     mover.report(0, :off_duty)
     mover.report(0, :idle(1))
@@ -624,8 +629,7 @@ test "a crew isn't sent back to any post that it has left in this spell of settl
   expect mover.accept_all() == [single(0, 2, 150)]
   mover.advance_to(1400)
   mover.set_demand([1000, 50, 200, 0])
-  expect mover.propose() is none
-  expect mover.accept(single(0, 0, 800)) fails :sent_back(0)
+  mover.expect_held_back(single(0, 0, 800), :sent_back(0))
   mover.advance_to(1401)
   expect mover.propose() == single(0, 0, 800)
 }
@@ -645,7 +649,7 @@ test "a crew can be sent back after a call, but not after a break" {
   mover.set_demand([90, 50, 0, 0])
   mover.report(0, meal(1, true))
   mover.report(0, :idle(1))
-  expect mover.accept(single(0, 0, 40)) fails :sent_back(0)
+  mover.expect_held_back(single(0, 0, 40), :sent_back(0))
   mover.report(0, :on_call(none))
   mover.report(0, :idle(1))
   expect mover.propose() == single(0, 0, 40)
@@ -685,10 +689,11 @@ test "a settled crew goes before a settling one, and that before one at a meal" 
 test "a settling crew is moved only for a gain that passes the urgent threshold" {
   var mover = opening()
   mover.set_demand([0, 50, 150, 0])
-  expect mover.propose() is none and mover.uncovered() == [0, 2, 3]
-  expect mover.accept(single(0, 2, each(100, 9999))) fails :not_urgent(0)
+  mover.expect_held_back(single(0, 2, 100), :not_urgent(0))
+  expect mover.accept(single(0, 2, 9999)) fails :not_urgent(0)
+  expect mover.uncovered() == [0, 2, 3]
   mover.set_demand([0, 50, 151, 0])
-  expect mover.propose() == single(0, 2, 101)
+  expect mover.propose() == single(0, 2, 101) and mover.held_back() is none
 
   mover.set_demand([0, 50, 150, 0])
   mover.set_settings(Settings { ..limited, settle_time: 60 })
@@ -704,6 +709,7 @@ test "so is a tired crew" {
   mover.set_demand([0, 100, 0, 0])
   mover.work(0, free_at)
   expect mover.propose() == proposal
+  if proposal is none { mover.expect_held_back(single(0, 1, 100), :not_urgent(0)) }
   mover.set_settings(Settings { ..limited, urgent_threshold: 0 })
   expect mover.propose() == single(0, 1, 100)
 }
@@ -711,8 +717,7 @@ test "so is a tired crew" {
 test "and so is a crew at a meal" {
   var mover = square()
   mover.report(0, meal(0, false))
-  expect mover.propose() is none
-  expect mover.accept(single(0, 1, 50)) fails :not_urgent(0)
+  mover.expect_held_back(single(0, 1, 50), :not_urgent(0))
   mover.set_demand([0, 101, 0, 0])
   expect mover.propose() == single(0, 1, 101)
 }
@@ -766,8 +771,7 @@ test "insisting on a chain counts for both crews, and leaves both settling" {
   mover.set_time(1, 3, 800)
   mover.report(1, :idle(2))
   mover.set_demand([0, 50, 500, 130])
-  expect mover.propose() is none
-  expect mover.accept(chain((1, 3), (0, 2), 80)) fails :not_urgent(0)
+  mover.expect_held_back(chain((1, 3), (0, 2), 80), :not_urgent(0))
   mover.insist(chain((1, 3), (0, 2), 80))
   expect mover.move_count(0) == 2 and mover.move_count(1) == 1
   expect mover.settling_until(0) == 900 and mover.settling_until(1) == 900
@@ -777,7 +781,7 @@ test "insisting doesn't get past a refusal or the threshold" {
   var mover = opening()
   mover.set_demand([0, 50, 150, 0])
   mover.refuse(:post(2))
-  expect mover.propose() is none
+  expect mover.propose() is none and mover.held_back() is none
   expect mover.insist(single(0, 2, 100)) fails :refused(Leg { vehicle: 0, post: 2 })
   expect mover.move_count(0) == 1
   expect mover.insist(single(0, 3, 100)) fails :too_little_gain
@@ -788,6 +792,20 @@ test "a crew that isn't available can't be moved even by insisting" {
   var mover = opening()
   mover.set_demand([0, 50, 150, 0])
   mover.report(0, each(meal(1, true), :on_call(none)))
+  expect mover.held_back() is none
   expect mover.insist(single(0, 2, 100)) fails :unavailable(0)
   expect mover.move_count(0) == 1
+}
+
+test "nothing is held back while there's a proposal, even one that gains less" {
+  var mover = opening()
+  mover.set_demand([1000, 50, 200, 0])
+  expect mover.propose() == single(0, 2, 150) and mover.held_back() is none
+}
+
+test "the move that's held back spares a crew at a meal, as a proposal would" {
+  var mover = opening()
+  mover.report(1, meal(3, false))
+  mover.set_demand([0, 50, 90, 0])
+  mover.expect_held_back(single(0, 2, 40), :not_urgent(0))
 }

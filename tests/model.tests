@@ -3,7 +3,7 @@
 
 import random
 import /bad_input { BadInput }
-import /standby { Leg, Move, Mover, Obstacle, Refusal, Settings }
+import /standby { HeldBack, Leg, Move, Mover, Obstacle, Refusal, Settings }
 import /status { Drive, MealBreak, Release, Status }
 import /town { no_route }
 
@@ -186,19 +186,28 @@ fn Model.every_move(self) -> List<List<Leg>> {
 }
 
 fn Model.best_move(self) -> List<Leg>? {
-  @every_move()
-    .filter(legs => @is_acceptable(legs))
-    .min_by(
-      legs => (
-        legs.count(leg => @is_spared(leg.vehicle)),
-        legs.count(leg => @settling_for[leg.vehicle] > 0),
-        -@gain(legs),
-        legs.size,
-        legs.sum(leg => @time(@start(leg), leg.post)),
-        legs.sum(leg => @workloads[leg.vehicle]),
-        (legs[0].vehicle, legs[0].post, legs[legs.size - 1].vehicle),
-      )
+  @best_of(@every_move().filter(legs => @is_acceptable(legs)))
+}
+
+fn Model.held_back(self) -> HeldBack? {
+  if @best_move() is not none { return none }
+  stopped = @every_move().filter(legs => @is_worthwhile(legs) and not @is_acceptable(legs))
+  legs = try @best_of(stopped)
+  HeldBack { move: as_move(legs, @gain(legs)), obstacle: @limits_on(legs)[0] }
+}
+
+fn Model.best_of(self, moves: [List<Leg>]) -> List<Leg>? {
+  moves.min_by(
+    legs => (
+      legs.count(leg => @is_spared(leg.vehicle)),
+      legs.count(leg => @settling_for[leg.vehicle] > 0),
+      -@gain(legs),
+      legs.size,
+      legs.sum(leg => @time(@start(leg), leg.post)),
+      legs.sum(leg => @workloads[leg.vehicle]),
+      (legs[0].vehicle, legs[0].post, legs[legs.size - 1].vehicle),
     )
+  )
 }
 
 fn Model.stop_settling(edit self, vehicle: Int) {
@@ -421,9 +430,9 @@ fn uncovered_in_the_end(model: Model, take mover: Mover, awaited: [Int] = []) ->
 // Plays out the town with and without the move. It has to win what it promised, even after paying
 // for all that its own vehicles would have covered in the end. It may win more only where a
 // returning crew was expected to cover.
-fn check_promise(model: Model, mover: Mover, move: Move) {
+fn check_promise(model: Model, mover: Mover, move: Move, is_held_back: Bool = false) {
   var moved = copy mover
-  moved.accept(move)
+  if is_held_back { moved.insist(move) } else { moved.accept(move) }
   before = uncovered_in_the_end(model, mover)
   if_awaited =
     uncovered_in_the_end(model, mover, [move.lead.vehicle, (move.backfill else move.lead).vehicle])
@@ -471,6 +480,7 @@ fn compare_exercise(seed: Int, make_model: fn(edit random.Rng) -> Model) -> List
 
     best = model.best_move()
     expect mover.propose() == best.map(legs => as_move(legs, model.gain(legs)))
+    expect mover.held_back() is none  // These exercises set no limits.
     take_step(edit rng, edit model, edit mover, best)
   }
 
@@ -506,9 +516,9 @@ fn with_random_limits(edit rng: random.Rng, settings: Settings) -> Settings {
 }
 
 // Plays an exercise in which the demand keeps shifting and most moves are taken, so that crews run
-// into the limits. Returns the obstacles that came up.
-fn compare_restless_exercise(seed: Int) -> List<Obstacle> {
-  var rng = random.new(seed), model = small_model(edit rng), obstacles = List<Obstacle>()
+// into the limits. Returns the moves that were held back.
+fn compare_restless_exercise(seed: Int) -> List<HeldBack> {
+  var rng = random.new(seed), model = small_model(edit rng), held_back = List<HeldBack>()
   var mover = Mover.new(model.demand, model.travel, model.posts, model.fleet, model.settings, 0)
   for round in 0..30 {
     model.demand = small_numbers(edit rng, model.demand.size, 12)
@@ -523,10 +533,15 @@ fn compare_restless_exercise(seed: Int) -> List<Obstacle> {
     expect mover.propose() == best.map(legs => as_move(legs, model.gain(legs)))
     if mover.propose() is some(move) { check_promise(model, mover, move) }
 
+    expect mover.held_back() == model.held_back()
+    if mover.held_back() is some(held) {
+      check_promise(model, mover, held.move, is_held_back: true)
+      held_back.push(held)
+    }
+
     if rng.choice(model.every_move().filter(legs => model.is_worthwhile(legs))) is some(legs) {
       if model.limits_on(legs).first() is some(limit) {
         expect mover.accept(as_move(legs, 0)) fails limit
-        obstacles.push(limit)
       }
 
       try_move(edit model, edit mover, legs, is_insisting: rng.chance(0.3))
@@ -539,7 +554,7 @@ fn compare_restless_exercise(seed: Int) -> List<Obstacle> {
     check_agreement(model, mover)
   }
 
-  obstacles
+  held_back
 }
 
 test "it agrees about the limits in any restless exercise" (seed: Int) {
@@ -548,7 +563,9 @@ test "it agrees about the limits in any restless exercise" (seed: Int) {
 
 test "it agrees in a fixed set of restless exercises, which meets each limit often" {
   set_time_limit(120s)
-  obstacles = indexes(1000).flat_map(seed => compare_restless_exercise(seed))
+  held_back = indexes(2000).flat_map(seed => compare_restless_exercise(seed))
+  expect held_back.count(held => held.move.backfill is not none) > 20
+  obstacles = held_back.map(held => held.obstacle)
   expect obstacles.count(obstacle => obstacle is :out_of_moves(_)) > 100
   expect obstacles.count(obstacle => obstacle is :sent_back(_)) > 100
   expect obstacles.count(obstacle => obstacle is :not_urgent(_)) > 100
