@@ -145,6 +145,43 @@ static void a_vehicle_that_is_far_off_is_not_waited_for(void) {
   standby_drop_Mover(&mover);
 }
 
+static void a_move_is_held_back_until_the_dispatcher_insists(void) {
+  standby_Mover mover = street();
+  standby_Settings limited = settings;
+  limited.settle_time = 900, limited.urgent_threshold = 100, limited.max_moves = 2;
+  standby_Mover_set_settings(&mover, &limited);
+  EXPECT(standby_Mover_report(&mover, 0, &on_call).kind == OK);
+  EXPECT(standby_Mover_report(&mover, 2, &on_call).kind == OK);
+  standby_MoveOrNone move = standby_Mover_propose(&mover);
+  EXPECT(move.is_some && !standby_Mover_held_back(&mover).is_some);
+  EXPECT(!standby_Mover_settling_until(&mover, 1).is_some);
+  EXPECT(standby_Mover_accept(&mover, &move.value).kind == standby_NothingOrObstacle_ok);
+
+  // Vehicle 1 has barely left post 3 when the demand shifts to the west.
+  uint32_t demand[DISTRICTS] = {60, 60, 5, 5, 5, 10, 10};
+  EXPECT(standby_Mover_advance_to(&mover, 30).kind == OK);
+  EXPECT(standby_Mover_set_demand(&mover, (standby_U32Slice){demand, DISTRICTS}).kind == OK);
+  limited.max_moves = 1;
+  standby_Mover_set_settings(&mover, &limited);
+  standby_HeldBackOrNone held = standby_Mover_held_back(&mover);
+  EXPECT(held.is_some && held.value.obstacle.kind == standby_Obstacle_out_of_moves);
+
+  limited.max_moves = 2;
+  standby_Mover_set_settings(&mover, &limited);
+  held = standby_Mover_held_back(&mover);
+  EXPECT(held.is_some && !standby_Mover_propose(&mover).is_some);
+  EXPECT(held.value.move.lead.vehicle == 1 && held.value.move.lead.post == 1);
+  EXPECT(held.value.move.gain == 100);
+  EXPECT(held.value.obstacle.kind == standby_Obstacle_not_urgent && held.value.obstacle.not_urgent == 1);
+
+  EXPECT(standby_Mover_insist(&mover, &held.value.move).kind == standby_NothingOrObstacle_ok);
+  standby_IntOrNone count = standby_Mover_move_count(&mover, 1);
+  standby_IntOrNone until = standby_Mover_settling_until(&mover, 1);
+  EXPECT(count.is_some && count.value == 2 && until.is_some && until.value == 930);
+  EXPECT(!standby_Mover_move_count(&mover, 3).is_some);
+  standby_drop_Mover(&mover);
+}
+
 static void bad_numbers_come_back_as_failures(void) {
   standby_Mover mover = street();
   standby_NothingOrBadInput result = standby_Mover_report(&mover, INT64_MIN, &on_call);
@@ -184,6 +221,7 @@ int main(void) {
   updates_and_the_clock_reach_the_library();
   a_vehicle_that_is_cut_off_is_replaced();
   a_vehicle_that_is_far_off_is_not_waited_for();
+  a_move_is_held_back_until_the_dispatcher_insists();
   bad_numbers_come_back_as_failures();
   a_bad_kind_stops_the_call();
   puts("The C tests passed.");

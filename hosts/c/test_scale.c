@@ -49,6 +49,11 @@ static standby_Mover city(uint32_t max_drive) {
   return made.ok;
 }
 
+static void report(standby_Mover *mover, int vehicle, standby_Status status) {
+  standby_NothingOrBadInput result = standby_Mover_report(mover, vehicle, &status);
+  expect(result.kind == standby_NothingOrBadInput_ok, "a status is recorded");
+}
+
 // The vehicles before `first_free` are on calls.
 static void check_uncovered(const standby_Mover *mover, int first_free) {
   standby_IntList uncovered = standby_Mover_uncovered(mover);
@@ -89,8 +94,7 @@ static void drain(uint32_t max_drive) {
   double slowest = 0;
   int moves = 0;
   for (int vehicle = 0; vehicle < VEHICLES; vehicle++) {
-    standby_NothingOrBadInput reported = standby_Mover_report(&mover, vehicle, &on_call);
-    expect(reported.kind == standby_NothingOrBadInput_ok, "a call is recorded");
+    report(&mover, vehicle, on_call);
     if ((vehicle + 1) % (VEHICLES / 4) != 0) continue;
 
     moves += accept_all(&mover, vehicle + 1, &slowest);
@@ -113,9 +117,7 @@ static void divert(void) {
   standby_Mover mover = city(600);
   for (int vehicle = 0; vehicle < VEHICLES; vehicle++) {
     standby_Drive drive = {position[vehicle], (position[vehicle] + DISTRICTS / 2) % DISTRICTS};
-    standby_Status status = {.kind = standby_Status_driving, .driving = drive};
-    standby_NothingOrBadInput reported = standby_Mover_report(&mover, vehicle, &status);
-    expect(reported.kind == standby_NothingOrBadInput_ok, "a drive is recorded");
+    report(&mover, vehicle, (standby_Status){.kind = standby_Status_driving, .driving = drive});
   }
 
   double slowest = 0;
@@ -127,9 +129,50 @@ static void divert(void) {
   expect(moves > 0 && slowest < limit_ms, "diversions are found in good time");
 }
 
+// The northern half of the fleet is on calls and the rest are tired, so the limits stop the smaller
+// gains. The dispatcher insists on every move that's held back.
+static void overrule(uint32_t max_drive) {
+  standby_Mover mover = city(max_drive);
+  standby_Settings settings = {.response_time = RESPONSE_TIME, .max_drive = max_drive,
+                               .settle_time = 900, .urgent_threshold = 60, .max_moves = 1};
+  standby_Mover_set_settings(&mover, &settings);
+  static uint32_t demand[DISTRICTS];
+  for (int district = 0; district < DISTRICTS; district++) demand[district] = 1;
+  standby_NothingOrBadInput set = standby_Mover_set_demand(&mover, (standby_U32Slice){demand, DISTRICTS});
+  expect(set.kind == standby_NothingOrBadInput_ok, "the demand is accepted");
+
+  for (int vehicle = 0; vehicle < VEHICLES; vehicle++)
+    report(&mover, vehicle, (standby_Status){.kind = standby_Status_on_call});
+  expect(standby_Mover_advance_to(&mover, 60).kind == standby_NothingOrBadInput_ok, "the clock is set");
+  for (int vehicle = VEHICLES / 2; vehicle < VEHICLES; vehicle++)
+    report(&mover, vehicle, (standby_Status){.kind = standby_Status_idle, .idle = position[vehicle]});
+
+  double slowest = 0;
+  int moves = 0, insisted = 0;
+  for (;; insisted++) {
+    moves += accept_all(&mover, VEHICLES / 2, &slowest);
+    double start = cpu_ms();
+    standby_HeldBackOrNone held = standby_Mover_held_back(&mover);
+    double took = cpu_ms() - start;
+    if (took > slowest) slowest = took;
+    if (!held.is_some) break;
+    standby_NothingOrObstacle result = standby_Mover_insist(&mover, &held.value.move);
+    expect(result.kind == standby_NothingOrObstacle_ok, "a held-back move can be insisted on");
+  }
+
+  check_uncovered(&mover, VEHICLES / 2);
+  standby_drop_Mover(&mover);
+
+  printf("Limits, and drives of up to %u s: %d moves, %d more by insisting, and the slowest answer took %.1f ms.\n",
+         max_drive, moves, insisted, slowest);
+  expect(moves > 0 && insisted > 0 && slowest < limit_ms, "held-back moves are found in good time");
+}
+
 int main(void) {
   drain(600);
   drain(2400);
   drain(UINT32_MAX);
   divert();
+  overrule(2400);
+  overrule(UINT32_MAX);
 }
