@@ -1,4 +1,5 @@
-// A small dispatch simulator. It plays the same shifts with and without standby moves.
+// A small dispatch simulator. It plays the same shifts without standby moves, with them, and with
+// them under the limits that spare crews.
 // Its town is a grid, and its clock ticks once a minute, in which a vehicle crosses one district.
 #include <stdio.h>
 #include <stdlib.h>
@@ -23,6 +24,15 @@ static const standby_Settings settings = {
     .refusal_time = 20 * MINUTE,
 };
 
+static standby_Settings with_limits(standby_Settings limited) {
+  limited.settle_time = 15 * MINUTE;
+  limited.urgent_threshold = 100;
+  limited.max_moves = 12;
+  return limited;
+}
+
+typedef enum { NO_MOVES, NO_LIMITS, WITH_LIMITS } Policy;
+
 typedef struct {
   standby_Mover mover;
   uint32_t now, demand[DISTRICTS], total_demand;
@@ -30,6 +40,12 @@ typedef struct {
   bool has_eaten[VEHICLES];
   int calls, calls_in_time, proposals, moves, chains;
 } Simulator;
+
+typedef struct {
+  int calls, calls_in_time, moves, chains;
+  // The drives that moves asked for, and the most that one crew made in a shift.
+  int drives, most_drives;
+} Totals;
 
 static void require(bool is_true, const char *what) {
   if (is_true) return;
@@ -60,7 +76,7 @@ static standby_Status heading(int from, int to) {
   return (standby_Status){.kind = standby_Status_driving, .driving = {from, to}};
 }
 
-static void begin(Simulator *sim) {
+static void begin(Simulator *sim, standby_Settings chosen) {
   static uint32_t travel[DISTRICTS * DISTRICTS];
   for (int from = 0; from < DISTRICTS; from++) {
     // The west has the town center, and so most of the calls.
@@ -76,7 +92,7 @@ static void begin(Simulator *sim) {
   standby_MoverOrBadInput made = standby_Mover_new(
       (standby_U32Slice){sim->demand, DISTRICTS}, (standby_U32Slice){travel, DISTRICTS * DISTRICTS},
       (standby_IntSlice){posts, sizeof posts / sizeof *posts},
-      (standby_StatusSlice){fleet, VEHICLES}, &settings, 0);
+      (standby_StatusSlice){fleet, VEHICLES}, &chosen, 0);
   require(made.kind == standby_MoverOrBadInput_ok, "set up the town");
   sim->mover = made.ok;
 }
@@ -161,37 +177,57 @@ static void review_proposals(Simulator *sim, bool is_logged) {
   }
 }
 
-static Simulator play_shift(uint64_t seed, bool uses_moves, bool has_log) {
+static void play_shift(uint64_t seed, Policy policy, bool has_log, Totals *totals) {
   Simulator sim = {.random = seed};
-  begin(&sim);
+  begin(&sim, policy == WITH_LIMITS ? with_limits(settings) : settings);
   for (; sim.now < SHIFT; sim.now += MINUTE) {
     bool is_logged = has_log && sim.now < LOG_UNTIL;
     standby_NothingOrBadInput result = standby_Mover_advance_to(&sim.mover, sim.now);
     require(result.kind == standby_NothingOrBadInput_ok, "set the clock");
     for (int vehicle = 0; vehicle < VEHICLES; vehicle++) tick_vehicle(&sim, vehicle);
     if (random_below(&sim, 15) == 0) take_call(&sim, is_logged);
-    if (uses_moves) review_proposals(&sim, is_logged);
+    if (policy != NO_MOVES) review_proposals(&sim, is_logged);
+  }
+
+  totals->calls += sim.calls;
+  totals->calls_in_time += sim.calls_in_time;
+  totals->moves += sim.moves;
+  totals->chains += sim.chains;
+
+  // Nobody goes off duty, so a crew's count is for the whole shift.
+  for (int vehicle = 0; vehicle < VEHICLES; vehicle++) {
+    int drives = standby_Mover_move_count(&sim.mover, vehicle).value;
+    totals->drives += drives;
+    if (drives > totals->most_drives) totals->most_drives = drives;
   }
 
   standby_drop_Mover(&sim.mover);
-  return sim;
+}
+
+static void print_row(const char *name, Totals totals) {
+  printf("%-14s  %5d (%.1f%%)  %6d  %16d\n", name, totals.calls_in_time,
+         100.0 * totals.calls_in_time / totals.calls, totals.drives, totals.most_drives);
 }
 
 int main(void) {
   enum { SHIFTS = 100, FIRST_SEED = 5 };
-  int calls = 0, in_time_without = 0, in_time_with = 0, moves = 0, chains = 0;
+  Totals still = {0}, moved = {0}, limited = {0};
   for (int shift = 0; shift < SHIFTS; shift++) {
-    Simulator with = play_shift(FIRST_SEED + shift, true, shift == 0);
-    calls += with.calls;
-    in_time_with += with.calls_in_time;
-    moves += with.moves;
-    chains += with.chains;
-    in_time_without += play_shift(FIRST_SEED + shift, false, false).calls_in_time;
+    play_shift(FIRST_SEED + shift, NO_MOVES, false, &still);
+    play_shift(FIRST_SEED + shift, NO_LIMITS, shift == 0, &moved);
+    play_shift(FIRST_SEED + shift, WITH_LIMITS, false, &limited);
   }
 
-  printf("...\n%d shifts had %d calls and %d moves, of which %d were chains.\n", SHIFTS, calls,
-         moves, chains);
-  printf("Reached in time: %d%% without moves, %d%% with them.\n", 100 * in_time_without / calls,
-         100 * in_time_with / calls);
-  require(in_time_with > in_time_without, "improve on leaving the vehicles alone");
+  printf("...\n%d shifts had %d calls and %d moves, of which %d were chains.\n", SHIFTS, moved.calls,
+         moved.moves, moved.chains);
+  printf("Reached in time: %d%% without moves, %d%% with them.\n",
+         100 * still.calls_in_time / moved.calls, 100 * moved.calls_in_time / moved.calls);
+  require(moved.calls_in_time > still.calls_in_time, "improve on leaving the vehicles alone");
+
+  printf("\n%14s  Calls in time  Drives  Most by one crew\n", "");
+  print_row("Without limits", moved);
+  print_row("With limits", limited);
+  require(limited.calls_in_time > still.calls_in_time, "improve on that within the limits");
+  require(limited.drives < moved.drives, "cut the driving");
+  require(limited.most_drives <= (int)with_limits(settings).max_moves, "keep to the allowance");
 }
