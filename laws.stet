@@ -41,7 +41,8 @@ spec fn goes_against(leg: Leg, refusal: Refusal) -> Bool {
 }
 
 // A crew that's just back from a call of more than `tired_after` isn't moved while a move by rested
-// crews is worth making. The mover that's returned is the one to ask for a proposal.
+// crews is worth making within the limits. The mover that's returned is the one to ask for a
+// proposal.
 pub fn long_calls_earn_a_rest(
   mover: Mover,
   vehicle: VehicleId,
@@ -54,7 +55,7 @@ pub fn long_calls_earn_a_rest(
       and result.propose() is some(move)
       and move.shifts(vehicle) {
     every other: Move {
-      if result.is_worthwhile(other) { result.burden_of(other) > 0 }
+      if result.is_acceptable(other) { result.burden_of(other) > 0 }
     }
   }
 

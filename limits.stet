@@ -16,6 +16,24 @@ pub data HeldBack {
 // can decide whether to insist on it. It's none if there's a proposal, or no such move. It changes
 // nothing.
 export fn Mover.held_back(self) -> HeldBack? {
+  claim if result is some(held) {
+    @is_worthwhile(held.move)
+      and held.move.gain == @gain_of(held.move)
+      and held.obstacle == @first_limit(held.move, held.move.gain)
+  }
+
+  // Nothing is held back while there's a move to propose.
+  claim every other: Move {
+    if @is_acceptable(other) { result is none }
+  }
+
+  // Otherwise no worthwhile move is missed, and none would come before it.
+  claim if @propose() is none {
+    every other: Move {
+      if @is_worthwhile(other) { @goes_before(result?.move, other, @gain_of(other)) }
+    }
+  }
+
   if @propose() is not none { return none }
 
   move = try @best_move(:waived)
@@ -32,6 +50,8 @@ fn Mover.clears(self, move: Move, limits: Limits) -> Bool {
 // Returns the first limit that stops a move, given that its `gain` is right.
 fn Mover.limit_on(self, move: Move) -> Obstacle? {
   proved require @is_fair(move)
+  claim result == @first_limit(move, move.gain)
+  claim (result is none) == @is_within_limits(move, move.gain)
 
   legs = [move.lead, move.last_leg()]
   if legs.first_where(leg => @is_out_of_moves(leg.vehicle)) is some(leg) {
@@ -54,6 +74,7 @@ fn Mover.is_out_of_moves(self, vehicle: VehicleId) -> Bool {
 
 fn Mover.sends_back(self, leg: Leg) -> Bool {
   proved require @has_vehicle(leg.vehicle)
+  claim result == @is_return_trip(leg)
 
   @crews[leg.vehicle].has_just_left(leg.post, @now)
 }

@@ -38,16 +38,17 @@ Rank is Ordered
 // Returns the best move within the limits whose gain passes the threshold, or none if there isn't
 // one. It changes nothing, so accept or refuse the move, and then ask again until there's none.
 export fn Mover.propose(self) -> Move? {
-  claim if result is some(move) { @is_worthwhile(move) and move.gain == @gain_of(move) }
+  claim if result is some(move) { @is_acceptable(move) and move.gain == @gain_of(move) }
 
-  // No worthwhile move is missed, and none would be kinder to tired crews or else gain more.
+  // No worthwhile move within the limits is missed, and none would be kinder to tired crews, or
+  // else to settling ones, or else gain more.
   claim every other: Move {
-    if @is_worthwhile(other) { @is_as_good(result, other, @gain_of(other)) }
+    if @is_acceptable(other) { @is_as_good(result, other, @gain_of(other)) }
   }
 
   // A tie goes to the fewest vehicles, then the least driving, and then the least workload.
   claim every other: Move {
-    if @is_worthwhile(other) { @goes_before(result, other, @gain_of(other)) }
+    if @is_acceptable(other) { @goes_before(result, other, @gain_of(other)) }
   }
 
   // A crew on a call or a protected meal break is never moved.
@@ -61,13 +62,25 @@ export fn Mover.propose(self) -> Move? {
 }
 
 fn Mover.best_move(self, limits: Limits) -> Move? {
+  claim if result is some(move) {
+    @is_worthwhile(move) and move.gain == @gain_of(move) and @is_in_play(move, move.gain, limits)
+  }
+
+  claim every other: Move {
+    if @is_worthwhile(other) and @is_in_play(other, @gain_of(other), limits) {
+      @goes_before(result, other, @gain_of(other))
+    }
+  }
+
   gaps = @gaps()
   held = List.filled_by(@crews.size, vehicle => @held_only_by(vehicle))
 
   var best: Move? = none
   for post in @town.posts {
-    invariant if best is some(move) { @is_candidate(move) }
-    invariant every other: Move { _rest.has(other.lead.post) or @rules_out(best, other) }
+    invariant if best is some(move) { @is_candidate(move) and @is_in_play(move, move.gain, limits) }
+    invariant every other: Move {
+      _rest.has(other.lead.post) or @rules_out(best, other, limits)
+    }
 
     if @best_move_to(post, gaps, held, limits) is some(move) { best = @better(best, move) }
   }
@@ -95,9 +108,9 @@ fn Mover.best_move_to(
     districts == @dependents(vehicle) and @is_on_map(districts)
   }
 
-  claim if result is some(move) { @is_candidate(move) }
+  claim if result is some(move) { @is_candidate(move) and @is_in_play(move, move.gain, limits) }
   claim every other: Move {
-    if other.lead.post == post { @rules_out(result, other) }
+    if other.lead.post == post { @rules_out(result, other, limits) }
   }
 
   closed = @demand_within_reach(post, gaps)
@@ -106,9 +119,9 @@ fn Mover.best_move_to(
   leads = @vehicles().filter(vehicle => @allows(Leg { vehicle, post }))
   var best: Move? = none
   for donor, districts in held {
-    invariant if best is some(move) { @is_candidate(move) }
+    invariant if best is some(move) { @is_candidate(move) and @is_in_play(move, move.gain, limits) }
     invariant every other: Move {
-      if other.lead.post == post and other.donor() < donor { @rules_out(best, other) }
+      if other.lead.post == post and other.donor() < donor { @rules_out(best, other, limits) }
     }
 
     gain = closed - @demand_out_of_reach(post, districts)
@@ -130,15 +143,16 @@ fn Mover.best_route(
   gain: Int,
   limits: Limits,
 ) -> Move? {
+  proved require @has_vehicle(donor)
   proved require gain == @closed_by(post) - @opened_by(donor, post), gain > @settings.threshold
   proved require every vehicle in leads { @allows(Leg { vehicle, post }) }
   proved require every vehicle in 0..@crews.size {
     if @is_fair_leg(Leg { vehicle, post }) { leads.has(vehicle) }
   }
 
-  claim if result is some(move) { @is_candidate(move) }
+  claim if result is some(move) { @is_candidate(move) and @is_in_play(move, move.gain, limits) }
   claim every other: Move {
-    if other.lead.post == post and other.donor() == donor { @rules_out(result, other) }
+    if other.lead.post == post and other.donor() == donor { @rules_out(result, other, limits) }
   }
 
   // No route gets round these, so don't try every chain.
@@ -150,11 +164,12 @@ fn Mover.best_route(
 
   var best: Move? = none
   for at, vehicle in leads {
+    invariant if best is some(move) { @is_candidate(move) and @is_in_play(move, move.gain, limits) }
     invariant every other: Move {
       if other.lead.post == post
           and other.donor() == donor
           and leads[..at].has(other.lead.vehicle) {
-        @rules_out(best, other)
+        @rules_out(best, other, limits)
       }
     }
 
@@ -173,7 +188,7 @@ fn Mover.best_route(
 // since the move was proposed, so it's judged afresh, whatever its `gain` says. If it no longer
 // passes, nothing changes.
 export fn Mover.accept(edit self, move: Move) fails Obstacle {
-  claim succeeds == (old self).is_worthwhile(move)
+  claim succeeds == (old self).is_acceptable(move)
   claim if fails { identical(self, old self) }
   claim @crews.size == old @crews.size and identical(self, Mover { ..old self, crews: @crews })
   claim every vehicle, crew in old @crews { move.shifts(vehicle) or @crews[vehicle] == crew }
@@ -182,6 +197,10 @@ export fn Mover.accept(edit self, move: Move) fails Obstacle {
   // Each vehicle is now driving to its post, and is still where it was.
   claim if succeeds { @has_set_off(old self, move.lead) }
   claim if succeeds and move.backfill is some(leg) { @has_set_off(old self, leg) }
+
+  // The move counts for each of its crews, and leaves them settling.
+  claim if succeeds { @has_noted_move(old self, move.lead.vehicle) }
+  claim if succeeds and move.backfill is some(leg) { @has_noted_move(old self, leg.vehicle) }
 
   // No district comes off the uncovered list, or goes on it, before anyone has driven anywhere.
   claim every district: Int {
@@ -201,12 +220,41 @@ export fn Mover.accept(edit self, move: Move) fails Obstacle {
 // Accepts a move in spite of `out_of_moves`, `sent_back` and `not_urgent`. Any other obstacle still
 // stops it. It counts, and starts settling, like any accepted move.
 export fn Mover.insist(edit self, move: Move) fails Obstacle {
+  claim succeeds == (old self).is_worthwhile(move)
+
+  // A crew on a call or a protected meal break is never moved.
+  claim every vehicle, crew in old @crews {
+    if crew.status is :on_call(_) or (crew.status is :on_break(meal) and meal.is_protected) {
+      @crews[vehicle] == crew
+    }
+  }
+
+  // The rest is just as for `accept`.
+  claim if fails { identical(self, old self) }
+  claim @crews.size == old @crews.size and identical(self, Mover { ..old self, crews: @crews })
+  claim every vehicle, crew in old @crews { move.shifts(vehicle) or @crews[vehicle] == crew }
+  claim every vehicle, crew in old @crews { @crews[vehicle].workload == crew.workload }
+  claim if succeeds { @has_set_off(old self, move.lead) }
+  claim if succeeds and move.backfill is some(leg) { @has_set_off(old self, leg) }
+  claim if succeeds { @has_noted_move(old self, move.lead.vehicle) }
+  claim if succeeds and move.backfill is some(leg) { @has_noted_move(old self, leg.vehicle) }
+  claim every district: Int {
+    @is_covered_now(district) == (old self).is_covered_now(district)
+  }
+
+  claim if succeeds {
+    @covered_demand() > (old self).covered_demand() + @settings.threshold
+  }
+
   _ = @check_move(move)
   @carry_out(move)
 }
 
 // Returns a move's gain, or fails if anything but the limits is in its way.
 fn Mover.check_move(self, move: Move) -> Int fails Obstacle {
+  claim succeeds == @is_worthwhile(move)
+  claim if succeeds { result == @gain_of(move) }
+
   if @is_led_from_far_off(move) { fail :not_a_move }
   if @obstacle_to(move.lead) is some(obstacle) { fail obstacle }
   if move.backfill is some(backfill) {
@@ -289,6 +337,7 @@ fn Mover.better(self, best: Move?, other: Move) -> Move {
 fn Mover.rank(self, move: Move) -> Rank {
   proved require @is_candidate(move)
   claim result.spared_crews == @burden_of(move) and result.forgone_gain == -move.gain
+  claim result.settling_crews == @upset_of(move)
   claim @tie_breaks(move)
     == (result.vehicles, result.drive, result.workload, result.lead, result.post, result.last)
 

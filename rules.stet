@@ -219,11 +219,89 @@ spec fn Mover.burden_of(self, move: Move) -> Int {
     + if move.backfill is some(leg) { @burden_on(leg.vehicle) } else { 0 }
 }
 
-// Whether `best` disturbs fewer such crews than `other` does, or as many for at least this gain.
+spec fn Mover.is_settling(self, vehicle: Int) -> Bool {
+  @crews.get(vehicle) is some(crew) and crew.spell is some(spell) and spell.last_second >= @now
+}
+
+// How many of the move's crews are settling.
+spec fn Mover.upset_of(self, move: Move) -> Int {
+  (if @is_settling(move.lead.vehicle) { 1 } else { 0 })
+    + if move.backfill is some(leg) and @is_settling(leg.vehicle) { 1 } else { 0 }
+}
+
+spec fn Mover.has_used_allowance(self, vehicle: Int) -> Bool {
+  @crews.get(vehicle) is some(crew) and 0 < @settings.max_moves <= crew.taken_from.size
+}
+
+// Whether the leg's crew is settling, and one of the moves in this spell took it from that post.
+spec fn Mover.is_return_trip(self, leg: Leg) -> Bool {
+  @is_settling(leg.vehicle)
+    and @crews.get(leg.vehicle) is some(crew)
+    and crew.spell is some(spell)
+    and any at, post in crew.taken_from { at >= spell.first_move and post == leg.post }
+}
+
+// Whether the crew is settling, tired or at a meal, and this gain isn't urgent.
+spec fn Mover.can_wait(self, vehicle: Int, gain: Int) -> Bool {
+  (@is_settling(vehicle) or @burden_on(vehicle) > 0) and not gain > @settings.urgent_threshold
+}
+
+spec fn Mover.is_leg_within_limits(self, leg: Leg, gain: Int) -> Bool {
+  not (@has_used_allowance(leg.vehicle) or @is_return_trip(leg) or @can_wait(leg.vehicle, gain))
+}
+
+spec fn Mover.is_within_limits(self, move: Move, gain: Int) -> Bool {
+  @is_leg_within_limits(move.lead, gain)
+    and if move.backfill is some(leg) { @is_leg_within_limits(leg, gain) }
+}
+
+spec fn Mover.is_acceptable(self, move: Move) -> Bool {
+  @is_worthwhile(move) and @is_within_limits(move, @gain_of(move))
+}
+
+// Which limit is reported, for a move with this gain.
+spec fn Mover.first_limit(self, move: Move, gain: Int) -> Obstacle? {
+  lead = move.lead
+  last = move.backfill else lead
+  if @has_used_allowance(lead.vehicle) { return :out_of_moves(lead.vehicle) }
+  if @has_used_allowance(last.vehicle) { return :out_of_moves(last.vehicle) }
+  if @is_return_trip(lead) { return :sent_back(lead.vehicle) }
+  if @is_return_trip(last) { return :sent_back(last.vehicle) }
+  if @can_wait(lead.vehicle, gain) { return :not_urgent(lead.vehicle) }
+  if @can_wait(last.vehicle, gain) { return :not_urgent(last.vehicle) }
+  none
+}
+
+// Whether a move would take a vehicle with this status from this district.
+spec fn is_taken_from(status: Status, district: Int) -> Bool {
+  if status is :driving(drive) { drive.destination == district } else { is_in(status, district) }
+}
+
+// Whether the crew has one more move on its record, and is settling afresh. That carries on the
+// spell that it was in, if any, and otherwise begins one with this move.
+spec fn Mover.has_noted_move(self, before: Mover, vehicle: Int) -> Bool {
+  was = before.crews.get(vehicle) else return false
+  crew = @crews.get(vehicle) else return false
+  from = crew.taken_from.last() else return false
+  crew.taken_from == was.taken_from + [from]
+    and is_taken_from(was.status, from)
+    and (crew.spell is none) == (before.settings.settle_time == 0)
+    and if crew.spell is some(spell) {
+      spell.last_second == before.now + before.settings.settle_time
+        and if before.is_settling(vehicle) {
+          was.spell?.first_move == spell.first_move
+        } else {
+          spell.first_move == was.taken_from.size
+        }
+    }
+}
+
+// Whether `best` disturbs fewer crews that are tired or at a meal than `other` does, or else fewer
+// that are settling, or else has at least this gain.
 spec fn Mover.is_as_good(self, best: Move?, other: Move, gain: Int) -> Bool {
   best is some(move)
-    and (@burden_of(move) < @burden_of(other)
-      or (@burden_of(move) == @burden_of(other) and move.gain >= gain))
+    and (@burden_of(move), @upset_of(move), gain)
+      <= (@burden_of(other), @upset_of(other), move.gain)
 }
 
 // How long the leg's vehicle would take to get to its post, from where it is now.
@@ -255,9 +333,12 @@ spec fn Mover.tie_breaks(self, move: Move) -> (Int, Int, Int, Int, Int, Int) {
 // Whether `best` is as good as `other`, and wins any tie with it.
 spec fn Mover.goes_before(self, best: Move?, other: Move, gain: Int) -> Bool {
   @is_as_good(best, other, gain)
-    and if best is some(move) and @burden_of(move) == @burden_of(other) and move.gain == gain {
-      @tie_breaks(move) <= @tie_breaks(other)
-    }
+    and if best is some(move)
+        and @burden_of(move) == @burden_of(other)
+        and @upset_of(move) == @upset_of(other)
+        and move.gain == gain {
+          @tie_breaks(move) <= @tie_breaks(other)
+        }
 }
 
 // No proposal leaves the town worse off. Covered demand does rise by more than the threshold,

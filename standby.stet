@@ -95,6 +95,7 @@ export fn Mover.new(
       and (every post: DistrictId { result.town.posts.has(post) == posts.has(post) })
       and result.crews.map(crew => crew.status) == fleet
       and (every crew in result.crews { crew.workload == 0 })
+      and (every crew in result.crews { crew.taken_from.is_empty() and crew.spell is none })
       and result.settings == settings
       and result.now == now
       and result.refused_until.is_empty()
@@ -144,6 +145,10 @@ export fn Mover.advance_to(edit self, now: Seconds) fails BadInput {
   claim if succeeds { @now == now }
   claim @crews.size == old @crews.size
   claim every vehicle, crew in old @crews { @crews[vehicle].status == crew.status }
+  claim every vehicle, crew in old @crews {
+    @crews[vehicle].taken_from == crew.taken_from and @crews[vehicle].spell == crew.spell
+  }
+
   claim if succeeds {
     every vehicle, crew in old @crews {
       @crews[vehicle].workload == workload_later(crew, now - old @now)
@@ -165,6 +170,17 @@ export fn Mover.report(edit self, vehicle: VehicleId, status: Status) fails BadI
   claim if succeeds { @crews[vehicle].status == status }
   claim if succeeds {
     @crews[vehicle].workload == if status is :off_duty { 0 } else { (old @crews)[vehicle].workload }
+  }
+
+  // Only going off duty clears a move count, and only that or a call ends settling.
+  claim if succeeds {
+    @crews[vehicle].taken_from
+      == if status is :off_duty { [] } else { (old @crews)[vehicle].taken_from }
+  }
+
+  claim if succeeds {
+    @crews[vehicle].spell
+      == if status is :off_duty | :on_call(_) { none } else { (old @crews)[vehicle].spell }
   }
 
   claim @crews.size == old @crews.size
@@ -194,6 +210,12 @@ export fn Mover.workload(self, vehicle: VehicleId) -> Seconds? {
 // Returns how many accepted moves a crew has been in since it was last off duty, or none if there's
 // no such vehicle.
 export fn Mover.move_count(self, vehicle: VehicleId) -> Int? {
+  claim if 0 <= vehicle < @crews.size {
+    result == @crews[vehicle].taken_from.size
+  } else {
+    result is none
+  }
+
   crew = try @crews.get(vehicle)
   crew.move_count()
 }
@@ -201,6 +223,12 @@ export fn Mover.move_count(self, vehicle: VehicleId) -> Int? {
 // Returns the last second of a crew's settling, which may be past the end of the clock's range.
 // It's none if the crew isn't settling, or there's no such vehicle.
 export fn Mover.settling_until(self, vehicle: VehicleId) -> Int? {
+  claim if @is_settling(vehicle) {
+    result == @crews[vehicle].spell?.last_second
+  } else {
+    result is none
+  }
+
   crew = try @crews.get(vehicle)
   crew.spell_at(@now)?.last_second
 }

@@ -47,9 +47,16 @@ spec fn Mover.is_candidate(self, move: Move) -> Bool {
   @is_fair(move) and move.gain > @settings.threshold and move.gain == @quick_gain(move)
 }
 
+// Whether a search with these limits may return a move that has this gain.
+spec fn Mover.is_in_play(self, move: Move, gain: Int, limits: Limits) -> Bool {
+  limits is :waived or @is_within_limits(move, gain)
+}
+
 // Whether the search may pass over `other`, given the best that it has found.
-spec fn Mover.rules_out(self, best: Move?, other: Move) -> Bool {
-  if @is_fair(other) and @quick_gain(other) > @settings.threshold {
+spec fn Mover.rules_out(self, best: Move?, other: Move, limits: Limits) -> Bool {
+  if @is_fair(other)
+      and @quick_gain(other) > @settings.threshold
+      and @is_in_play(other, @quick_gain(other), limits) {
     @goes_before(best, other, @quick_gain(other))
   }
 }
@@ -96,6 +103,7 @@ proof fn absence_is_not_felt(mover: Mover, without: Mover, vehicle: VehicleId, m
   require every other, crew in mover.crews { other == vehicle or without.crews[other] == crew }
   claim if mover.is_long_way_off(mover.crews[vehicle].status) and not move.shifts(vehicle) {
     without.is_worthwhile(move) == mover.is_worthwhile(move)
+      and without.is_acceptable(move) == mover.is_acceptable(move)
   }
 
   if mover.is_long_way_off(mover.crews[vehicle].status) and not move.shifts(vehicle) {
