@@ -79,11 +79,100 @@ pub fn far_off_is_as_good_as_absent(mover: Mover, vehicle: VehicleId, move: Move
   without.report(vehicle, :off_duty)
   proof absence_is_not_felt(mover, without, vehicle, move)
   would_accept(mover, move) == would_accept(without, move)
+    and would_insist(mover, move) == would_insist(without, move)
 }
 
 fn would_accept(take mover: Mover, move: Move) -> Bool {
   mover.accept(move) catch _ { return false }
   true
+}
+
+fn would_insist(take mover: Mover, move: Move) -> Bool {
+  mover.insist(move) catch _ { return false }
+  true
+}
+
+// The limits never leave a gap open in silence.
+pub fn gaps_are_shown(mover: Mover, move: Move) -> Bool {
+  claim result
+
+  not would_insist(mover, move) or mover.propose() is not none or mover.held_back() is not none
+}
+
+// A held-back move can be insisted on, and accepting it fails with the obstacle that's shown.
+pub fn held_back_is_truthful(mover: Mover) -> Bool {
+  claim result
+
+  held = mover.held_back() else return true
+  var asked = copy mover
+  asked.accept(held.move) catch obstacle {
+    return obstacle == held.obstacle and would_insist(mover, held.move)
+  }
+
+  false
+}
+
+// Unless the dispatcher insists, no crew is moved beyond its allowance. A crew that's settling,
+// tired or at a meal is moved only if the town ends up better covered by more than
+// `urgent_threshold`.
+pub fn crews_are_spared(mover: Mover, move: Move, vehicle: VehicleId) -> Mover {
+  claim if succeeds and move.shifts(vehicle) and mover.settings.max_moves > 0 {
+    result.move_count(vehicle) is some(count) and 1 <= count <= mover.settings.max_moves
+  }
+
+  claim if succeeds
+      and move.shifts(vehicle)
+      and (mover.settling_until(vehicle) is not none
+        or mover.status(vehicle) is some(:on_break(_))
+        or (mover.workload(vehicle) is some(workload) and workload > mover.settings.tired_after)) {
+    result.covered_demand() > mover.covered_demand() + mover.settings.urgent_threshold
+  }
+
+  var after = copy mover
+  after.accept(move)
+  after
+}
+
+// A crew isn't sent round in a circle. Once it has been moved off a post, and moved again while
+// it's settling, a move back there isn't accepted until it has settled, whatever the demand
+// becomes.
+pub fn crews_are_not_sent_back(
+  mover: Mover,
+  home: Leg,
+  moves: (Move, Move, Move),
+  times: (Seconds, Seconds),
+  demands: (List<Demand>, List<Demand>),
+) -> Bool {
+  claim if succeeds
+      and mover.status(home.vehicle) == :idle(home.post)
+      and moves.0.shifts(home.vehicle)
+      and moves.1.shifts(home.vehicle)
+      and (moves.2.lead == home or moves.2.backfill == home)
+      and mover.settings.settle_time > 0
+      and times.0 <= mover.now + mover.settings.settle_time
+      and times.1 <= times.0 + mover.settings.settle_time {
+    not result
+  }
+
+  var after = copy mover
+  after.insist(moves.0)
+  after.advance_to(times.0)
+  after.set_demand(demands.0)
+  after.insist(moves.1)
+  after.advance_to(times.1)
+  after.set_demand(demands.1)
+  would_accept(after, moves.2)
+}
+
+// With all three settings at 0 throughout, no crew has begun settling, and the limits stop no move.
+pub fn limits_can_be_turned_off(mover: Mover, move: Move) -> Bool {
+  claim if mover.settings.urgent_threshold == 0
+      and mover.settings.max_moves == 0
+      and every crew in mover.crews { crew.spell is none } {
+    result
+  }
+
+  would_accept(mover, move) == would_insist(mover, move)
 }
 
 // A workload doesn't depend on how often the simulator sets the clock.
