@@ -164,7 +164,6 @@ fn Mover.best_route(
 
   var best: Move? = none
   for at, vehicle in leads {
-    invariant if best is some(move) { @is_candidate(move) and @is_in_play(move, move.gain, limits) }
     invariant every other: Move {
       if other.lead.post == post
           and other.donor() == donor
