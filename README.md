@@ -11,7 +11,12 @@ gaps. The simulator keeps the map and the clock.
     dist/demo
 
 The demo is a small simulator. It logs an hour of calls and moves, and then compares 100 shifts with
-and without the moves.
+and without the moves, and with and without the limits on them. With a `settle_time` of 15 minutes, an
+`urgent_threshold` of 100 and a `max_moves` of 12, it ends:
+
+                    Calls in time  Drives  Most by one crew
+    Without limits   4501 (93.9%)    7749                22
+    With limits      4476 (93.4%)    6283                12
 
 ## Call it
 
@@ -60,10 +65,12 @@ int main(void) {
 | `advance_to`, `report` | Set the clock, and then say what a vehicle is doing and where it is. |
 | `set_demand`, `set_travel`, `set_settings` | Replace those, at any time. |
 | `uncovered` | Lists the districts out of reach now. Free it with `standby_drop_IntList`. |
-| `propose` | Returns the best move, if any is worth making. Answer it, and ask again. |
+| `propose` | Returns the best move within the limits, if any is worth making. Answer it, and ask again. |
 | `accept` | Checks the move afresh, and marks its vehicles as driving. Report their progress and arrival. |
+| `held_back` | When there's no proposal, returns the best move that only the limits stop, and its obstacle. |
+| `insist` | Accepts a move in spite of the limits. Any other obstacle still stops it. |
 | `refuse` | Rules out one vehicle's trip to one post, any move of a vehicle, or any move to a post, for a while. |
-| `status`, `workload` | Read a vehicle's state back. |
+| `status`, `workload`, `move_count`, `settling_until` | Read a vehicle's state back. |
 
 A **move** is one vehicle's drive to a post, or a chain in which a second vehicle takes over the post
 that the first gives up. Its **gain** is the demand in the gaps that it closes, less the demand that it
@@ -76,6 +83,18 @@ A driving vehicle is **far off** if it has a route to its destination, and that 
 then also loses the demand that it would have reached from its destination, except in districts that
 are covered after the move.
 
+Three **limits** keep crews from being shuffled about. Their settings are off at 0, as in the example.
+An accepted move adds one to each of its crews' **move counts**, until they go off duty. It also leaves
+them **settling** for `settle_time`, or until a call or going off duty, and others are then moved first.
+
+| Obstacle | It stops a move if either of its crews |
+|-|-|
+| `out_of_moves` | has a count that has reached `max_moves` |
+| `sent_back` | is settling, and would go to a post that a move has taken it from in this spell of settling |
+| `not_urgent` | is settling, tired or at a meal, and the gain doesn't pass `urgent_threshold` |
+
+So when there's no proposal, ask `held_back`, and let the dispatcher decide whether to `insist`.
+
 A release time is believed, however often it slips, so a crew that's always nearly free keeps a gap
 open. A simulator that doubts one can report the call without it. [NOTES.md](NOTES.md) has the finer
 rules.
@@ -86,23 +105,34 @@ These hold for every map, fleet and order of calls. [rules.stet](rules.stet) def
 [laws.stet](laws.stet) has the rules about several calls in a row.
 
 **Proposals and the uncovered list**
-- A crew on a call, on a protected break or off duty is never in a proposed or accepted move. Only
-  `report` changes its status.
+- A crew on a call, on a protected break or off duty is never in a proposed, held-back or accepted
+  move, even one that's insisted on. Only `report` changes its status.
 - A proposal's gain is exactly as defined above, and is more than the threshold.
 - A proposal that diverts a far-off vehicle raises the demand that will be covered by more than the
   threshold, even after taking off the districts that were waiting for that vehicle and are left out.
 - The uncovered list has exactly the districts that no available vehicle can reach in time.
 - No drive in a move is longer than `max_drive`, or goes against a refusal that's in force. No chain
   is led by a far-off vehicle.
-- If any allowed move passes the threshold, one is proposed. No other disturbs fewer crews that are
-  tired or at a meal, or as few for a greater gain. Ties are broken in the order that NOTES.md gives.
+- If any allowed move within the limits passes the threshold, one is proposed. No other such move
+  disturbs fewer crews that are tired or at a meal, or as few and fewer that are settling, or as few of
+  both for a greater gain. Ties are broken in the order that NOTES.md gives.
+
+**The limits**
+- No move that's proposed, or that `accept` takes, meets any of the three obstacles above.
+- When `accept` moves a crew that's settling, tired or at a meal, the demand that will be covered rises
+  by more than `urgent_threshold`.
+- Whenever `insist` would succeed for some move, there's a proposal or a held-back move, and never both.
+- A held-back move is the best that only the limits stop, and has its exact gain. Insisting on it
+  succeeds, and accepting it fails with the obstacle that's shown, which is the first in NOTES.md's
+  order.
+- With all three settings at 0 throughout, no crew is ever settling, and the limits stop no move.
 
 **Accepting and refusing**
-- `accept` succeeds exactly when the move is allowed and passes the threshold. Each of its vehicles
-  is then driving to its post from where it was, so accepting doesn't change the uncovered list.
-  No other vehicle is touched.
-- An accepted move raises the demand that will be covered by more than the threshold, once every
-  vehicle with an open road has arrived. Far-off vehicles are left out of that, before and after.
+- `insist` succeeds exactly when the move is allowed and passes the threshold, and `accept` exactly when
+  it's also within the limits. Each of its vehicles is then driving to its post from where it was, so
+  neither changes the uncovered list. No other vehicle is touched.
+- Either way, the move raises the demand that will be covered by more than the threshold, once
+  every vehicle with an open road has arrived. Far-off vehicles are left out of that, before and after.
 - A move that leaves a far-off vehicle alone is accepted exactly when it would be if that vehicle
   were off duty.
 - A refusal lasts for the `refusal_time` that was set when it was made, and then lapses. Repeating it
@@ -116,6 +146,10 @@ These hold for every map, fleet and order of calls. [rules.stet](rules.stet) def
 - A workload starts at 0, grows on calls and drives, shrinks on breaks and is cleared by going off
   duty. Nothing else changes it, and it doesn't depend on how often the clock is set. `status` and
   `workload` return what's stored.
+- A move count starts at 0, grows by one with each move that's accepted or insisted on, and is cleared
+  by going off duty. Each such move restarts settling with the `settle_time` of that moment, and a
+  call or going off duty ends it. Nothing else changes either, except that settling runs out.
+  `move_count` and `settling_until` return them.
 - A call that fails changes nothing, and no call can overflow or index out of range.
 
 **If `standby.h` seems to disagree,** believe this list. The released header puts the three claims that
@@ -130,7 +164,9 @@ They're about the Stet source. The compiler and the code that passes values to a
 proved. The library believes the simulator's times, demand and reports, so a crew whose call hasn't
 been reported can still be moved. "Allowed" moves have one vehicle or a chain of two, and each is
 judged alone. A longer chain or a different order of moves might do better, and one proposal may call
-back a vehicle that an earlier one sent.
+back a vehicle that an earlier one sent, once its crew has stopped settling. The limits only know of
+accepted moves, and not of a drive that's merely reported. A crew keeps a few bytes for each of its
+moves, until it goes off duty.
 
 A gain is about the town once the drives of up to `max_drive` have ended, so a district can be out of
 reach until then. It doesn't look further ahead, so a vehicle can be sent to a post that a far-off one
@@ -141,11 +177,12 @@ while another changes it.
 
 ## What's only tested
 
-- Which error a bad input gets, and which obstacle a move that can't be accepted gets. Random exercises
-  check those as they compare the library with a plain model, on small fleets and on ones of dozens.
+- Which error a bad input gets, and which obstacle a move that can't be accepted gets, unless it's the
+  held-back one. Random exercises check those as they compare the library with a plain model, on small
+  fleets and, without the limits, on ones of dozens.
 - Calls from C, by the programs in hosts/c/.
-- Speed. On a city of 4,900 districts, 200 posts and 400 vehicles, the slowest proposal took about a
-  tenth of a second.
+- Speed. On a city of 4,900 districts, 200 posts and 400 vehicles, the slowest proposal or held-back
+  move in those programs took under a tenth of a second.
 
 ## What's checked at run time
 
