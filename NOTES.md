@@ -1,8 +1,17 @@
 # Notes
 
+## Open questions
+The ticket for `take_back` doesn't say what happens if a move's crew has been reported on since.
+- **Should a move be taken back once its vehicle has left the district?** It is, and the crew waits,
+  eats or drives on from where it was last reported, since only a report changes that (rule 9). So a
+  move that's taken back after the vehicle has arrived leaves it at the new post, with nothing counted.
+- **Should a call or a protected break end the chance to take a move back?** It only fails while that
+  lasts (rule 1). Afterwards the move can be taken back, however old it is. Going off duty ends the
+  chance for good.
+
 ## What must always hold
 1. A crew on a call or a protected meal break is never moved, not even by accepting an old proposal,
-   or by insisting.
+   by insisting or by taking a move back.
 2. A move is proposed only when its gain in covered demand passes the threshold. So no move leaves
    the town worse covered once its drives have ended, without relying on any vehicle that's far off,
    and a run of accepted moves always comes to an end. No gain rests on a drive that a closed road
@@ -15,7 +24,8 @@
 7. A bad number from the simulator is refused, changes nothing, and doesn't crash it. This doesn't
    cover a made-up `kind` or `bool`, which is the caller's bug, like a false size.
 8. Valid input is never turned away, and an update changes only what it's about.
-9. Accepting a move doesn't change where any vehicle is. Only the simulator's report does.
+9. Accepting a move, or taking one back, doesn't change where any vehicle is. Only the simulator's
+   report does.
 10. No gap is left open, and no district is left behind, on the strength of a vehicle that's far off.
 11. No vehicle is diverted without counting the cover that's lost at its destination.
 12. Unless the dispatcher insists, no crew is moved beyond its allowance, sent back while it's
@@ -23,6 +33,9 @@
     three are "the limits".
 13. The limits never leave a gap open in silence: whenever insisting on some move would succeed,
     there's a proposal or a held-back move.
+14. A move that's taken back straight away leaves no trace: the proposal, the held-back move, the
+    uncovered list and all that's read back about a crew are as they were before it.
+15. An attempt to take back that fails changes nothing.
 
 ## Other rules that a user would notice
 - Every length of time includes its last second: `response_time`, `max_drive`, `lookahead`,
@@ -67,8 +80,9 @@
 - An accepted move leaves each of its crews settling for the `settle_time` set at that moment. A
   further move restarts that, so it shortens the settling if the setting has been lowered, and ends it
   if the setting is 0. Of reports, only a call or going off duty ends it.
-- Each accepted move adds one to each of its crews' move counts, whatever the settings, and only going
-  off duty clears a count. A drive that's merely reported neither counts nor starts settling.
+- Each accepted move adds one to each of its crews' move counts, whatever the settings, unless it's
+  taken back. Only going off duty clears a count. A drive that's merely reported neither counts nor
+  starts settling.
 - `out_of_moves`: the crew's count has reached the latest `max_moves`, unless that's 0.
 - `sent_back`: the crew is settling, and a move in this unbroken spell of settling took it from that
   post. A move made after the spell's last second begins a new spell, even one second after.
@@ -81,3 +95,16 @@
 - The limits change neither a gain nor the uncovered list. A limited crew still covers its districts.
 - A move is held back only when there's no proposal. It's the best that only the limits stop.
 - Insisting gets past the limits and nothing else. The move counts, and starts settling, like any other.
+- Only the latest move that was accepted or insisted on can be taken back, only once, and a chain only
+  whole. A failed attempt to accept, insist or take back doesn't change which move is the latest.
+- Taking back returns each crew to waiting, to its meal break with the same end, or to its drive to the
+  earlier destination, in the district where it is now. That replaces any wait, drive or unprotected
+  break that has been reported since.
+- Its move count and settling are then as if the move had never been made. An earlier spell has its old
+  last second again, unless a call has ended it since, and the move doesn't count toward `sent_back`.
+  The workload stays as it is.
+- Taking back is neither a move nor a refusal. No gain is needed, no limit, refusal or length of drive
+  stops it, and the same move may be proposed again.
+- It fails with `unavailable` while one of the move's crews is on a call, on a protected break or off
+  duty, and otherwise with `new_shift` if that vehicle has been off duty since the move. The lead is
+  judged before the backfill.
