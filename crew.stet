@@ -11,7 +11,11 @@ pub data Crew {
   taken_from: List<DistrictId> = [],
   // Its latest spell of settling, which may have run out.
   spell: Spell? = none,
+  // What it goes back to if its latest move of this shift is taken back.
+  before_move: BeforeMove? = none,
 }
+
+pub data BeforeMove { status: Status, spell: Spell? }
 
 pub data Spell {
   // The position in `taken_from` of the move that began it.
@@ -59,14 +63,32 @@ pub fn Crew.has_just_left(self, post: DistrictId, now: Seconds) -> Bool {
 pub fn Crew.report(edit self, status: Status) {
   // Whoever takes over a vehicle that's been off duty starts fresh.
   if status is :off_duty { self = Crew { status } } else { @status = status }
-  if status is :on_call(_) { @spell = none }
+  if status is :on_call(_) {
+    @spell = none
+
+    // The call would have ended an earlier spell too, so taking a move back mustn't revive it.
+    if edit @before_move is some(before) { before.spell = none }
+  }
 }
 
 // Begins a drive that a move asks for.
 pub fn Crew.set_off(edit self, drive: Drive, now: Seconds, settle_time: Seconds) {
+  @before_move = BeforeMove { status: @status, spell: @spell }
   first_move = @spell_at(now)?.first_move else @taken_from.size
   last_second = Int(now) + settle_time
   @spell = if settle_time == 0 { none } else { Spell { first_move, last_second } }
   @taken_from.push(if @status is :driving(earlier) { earlier.destination } else { drive.district })
   @status = :driving(drive)
+}
+
+// Undoes `set_off`, except that the vehicle stays where it was last reported.
+pub fn Crew.take_back_move(edit self) {
+  proved require @status.position() is not none
+  proved require @before_move is some(before) and before.status.position() is not none
+
+  here = @status.position() else panic("it's available")
+  before = @before_move.take() else panic("it has been moved")
+  @status = before.status.in_district(here)
+  @spell = before.spell
+  _ = @taken_from.pop()
 }

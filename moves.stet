@@ -189,7 +189,8 @@ fn Mover.best_route(
 export fn Mover.accept(edit self, move: Move) fails Obstacle {
   claim succeeds == (old self).is_acceptable(move)
   claim if fails { identical(self, old self) }
-  claim @crews.size == old @crews.size and identical(self, Mover { ..old self, crews: @crews })
+  claim @crews.size == old @crews.size
+  claim identical(self, Mover { ..old self, crews: @crews, latest_move: @latest_move })
   claim every vehicle, crew in old @crews { move.shifts(vehicle) or @crews[vehicle] == crew }
   claim every vehicle, crew in old @crews { @crews[vehicle].workload == crew.workload }
 
@@ -230,7 +231,8 @@ export fn Mover.insist(edit self, move: Move) fails Obstacle {
 
   // The rest is just as for `accept`.
   claim if fails { identical(self, old self) }
-  claim @crews.size == old @crews.size and identical(self, Mover { ..old self, crews: @crews })
+  claim @crews.size == old @crews.size
+  claim identical(self, Mover { ..old self, crews: @crews, latest_move: @latest_move })
   claim every vehicle, crew in old @crews { move.shifts(vehicle) or @crews[vehicle] == crew }
   claim every vehicle, crew in old @crews { @crews[vehicle].workload == crew.workload }
   claim if succeeds { @has_set_off(old self, move.lead) }
@@ -275,6 +277,7 @@ fn Mover.carry_out(edit self, move: Move) {
 
   @send(move.lead)
   if move.backfill is some(backfill) { @send(backfill) }
+  @latest_move = move
   proof coverage_follows(old self, self, move)
 }
 

@@ -3,7 +3,7 @@
 // A panic would abort the simulator.
 must not panic
 
-part coverage, moves, limits, refusals, rules, laws, proofs/gain
+part coverage, moves, limits, take_back, refusals, rules, laws, proofs/gain
 
 import ./bad_input { BadInput }
 import ./crew { Crew }
@@ -50,12 +50,28 @@ pub type Mover {
   now: Seconds,
   // The last second of each refusal, which may be past the end of the clock's range.
   refused_until: Map<Refusal, Int> = Map(),
+  // The latest move that was accepted or insisted on, unless it has been taken back.
+  latest_move: Move? = none,
 }
   claim every crew in @crews { crew.status.unknown_district(@town) is none }
   // So a workload can't overflow before the clock does.
   claim every crew in @crews { crew.workload <= @now }
   claim every crew in @crews {
     if crew.spell is some(spell) { spell.first_move <= crew.taken_from.size }
+  }
+  claim every crew in @crews {
+    if crew.before_move is some(before) {
+      is_available(before.status)
+        and before.status.unknown_district(@town) is none
+        and crew.taken_from.size > 0
+        and if before.spell is some(spell) { spell.first_move < crew.taken_from.size }
+    }
+  }
+  claim if @latest_move is some(move) {
+    0 <= move.lead.vehicle < @crews.size
+      and if move.backfill is some(leg) {
+        0 <= leg.vehicle < @crews.size and leg.vehicle != move.lead.vehicle
+      }
   }
   // Only the simulator's report changes what a busy crew is doing.
   claim every pub method except [report] {

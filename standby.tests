@@ -809,3 +809,169 @@ test "the move that's held back spares a crew at a meal, as a proposal would" {
   mover.set_demand([0, 50, 90, 0])
   mover.expect_held_back(single(0, 2, 40), :not_urgent(0))
 }
+
+// The square, just after vehicle 0 has been sent to post 1.
+fn just_sent(settings: Settings = limited) -> Mover {
+  var mover = square(settings)
+  expect mover.accept_all() == [single(0, 1, 50)]
+  mover.expect_crew(0, driving(0, 1), moves: 1, until: 900)
+  mover
+}
+
+fn Mover.expect_crew(self, vehicle: VehicleId, status: Status, moves: Int, until: Int?) {
+  expect @status(vehicle) == status
+  expect @move_count(vehicle) == moves and @settling_until(vehicle) == until
+}
+
+// Expects that taking back fails for this reason, and changes nothing.
+fn Mover.expect_no_take_back(edit self, reason: CannotTakeBack) {
+  before = copy self
+  expect @take_back() fails reason
+  expect self == before
+}
+
+test "a move can be taken back once, and is then proposed again" {
+  settings = Settings { ..limited, max_moves: 1 }
+  var mover = square(settings)
+  mover.expect_no_take_back(:nothing_to_take_back)
+  mover = just_sent(settings)
+  mover.take_back()
+  mover.expect_crew(0, :idle(0), moves: 0, until: none)
+  mover.expect_no_take_back(:nothing_to_take_back)
+  expect mover.accept_all() == [single(0, 1, 50)]
+}
+
+test "a crew goes back to its meal, and keeps the workload of its drive" {
+  var mover = square()
+  mover.set_demand([0, 150, 0, 0])
+  mover.report(0, meal(0, false, 1800))
+  mover.accept(single(0, 1, 150))
+  mover.advance_to(30)
+  mover.take_back()
+  mover.expect_crew(0, meal(0, false, 1800), moves: 0, until: none)
+  expect mover.workload(0) == 30
+}
+
+test "a diverted crew goes back to its drive, and the move before can't be taken back" {
+  var mover = just_sent()
+  mover.advance_to(100)
+  mover.set_demand([0, 50, 200, 0])
+  mover.accept(single(0, 2, 150))
+  mover.take_back()
+  mover.expect_crew(0, driving(0, 1), moves: 1, until: 900)
+  mover.expect_no_take_back(:nothing_to_take_back)
+}
+
+test "a move that's taken back doesn't count toward sent_back, but an earlier one does" {
+  var mover = opening()
+  mover.advance_to(500)
+  mover.set_demand([0, 50, 200, 0])
+  mover.accept(single(0, 2, 150))
+  mover.take_back()
+  mover.set_demand([1000, 50, 0, 0])
+  mover.expect_held_back(single(0, 0, 950), :sent_back(0))
+  mover.report(0, :idle(3))
+  mover.set_demand([0, 500, 0, 0])
+  expect mover.propose() == single(0, 1, 500)
+}
+
+test "an earlier spell gets its old last second back, which may have passed" {
+  var mover = opening()
+  mover.advance_to(890)
+  mover.set_demand([0, 50, 200, 0])
+  mover.accept(single(0, 2, 150))
+  expect mover.settling_until(0) == 1790
+  mover.advance_to(901)
+  mover.take_back()
+  mover.expect_crew(0, :idle(1), moves: 1, until: none)
+  expect mover.workload(0) == 11
+}
+
+// The opening, and then at 60 a chain of vehicle 1 from post 2 to 3, and vehicle 0 from 1 to 2.
+fn chain_insisted_on() -> Mover {
+  var mover = opening()
+  mover.set_time(1, 3, 800)
+  mover.report(1, :idle(2))
+  mover.set_demand([0, 50, 500, 130])
+  mover.advance_to(60)
+  mover.insist(chain((1, 3), (0, 2), 80))
+  mover
+}
+
+test "a chain is taken back whole" {
+  var mover = chain_insisted_on()
+  mover.take_back()
+  mover.expect_crew(0, :idle(1), moves: 1, until: 900)
+  mover.expect_crew(1, :idle(2), moves: 0, until: none)
+  mover.expect_held_back(chain((1, 3), (0, 2), 80), :not_urgent(0))
+}
+
+test "taking back leaves other crews and refusals alone, and looks past a failed move" {
+  var mover = just_sent()
+  mover.report(1, :idle(3))
+  mover.refuse(:post(1))
+  expect mover.accept(single(0, 2, 0)) fails :too_little_gain
+  mover.take_back()
+  mover.expect_crew(0, :idle(0), moves: 0, until: none)
+  expect mover.status(1) == :idle(3) and mover.uncovered() == [1, 2]
+  expect mover.propose() is none and mover.held_back() is none
+}
+
+test "no refusal, limit or closed road stops a crew going back to its drive" {
+  var mover = just_sent()
+  mover.set_demand([0, 50, 200, 0])
+  mover.accept(single(0, 2, 150))
+  mover.refuse(each(Refusal.vehicle(0), :post(1), :leg(Leg { vehicle: 0, post: 1 })))
+  mover.set_settings(Settings { ..limited, max_moves: 1, settle_time: 0 })
+  mover.set_time(0, 1, each(u32(601), no_route))
+  mover.take_back()
+  mover.expect_crew(0, driving(0, 1), moves: 1, until: 900)
+}
+
+test "no part of a move is taken back while either of its crews is busy" {
+  var mover = chain_insisted_on()
+  vehicle = each(0, 1)
+  mover.report(vehicle, each(Status.on_call(none), call_until(90, 2), meal(2, true), :off_duty))
+  mover.expect_no_take_back(:unavailable(vehicle))
+}
+
+test "a move isn't taken back from the crew of a later shift" {
+  var mover = chain_insisted_on()
+  vehicle = each(0, 1)
+  mover.report(vehicle, :off_duty)
+  mover.report(vehicle, each(Status.idle(2), driving(1, 2), driving(2, 3)))
+  mover.expect_no_take_back(:new_shift(vehicle))
+}
+
+test "a move can be taken back once a crew is free again, but a call has ended its settling" {
+  (busy, until) = each<(Status, Int?)>((:on_call(none), none), (meal(1, true), 900))
+  var mover = chain_insisted_on()
+  mover.report(0, busy)
+  mover.expect_no_take_back(:unavailable(0))
+  mover.report(0, :idle(0))
+  mover.take_back()
+  mover.expect_crew(0, :idle(0), moves: 1, until: until)
+  mover.expect_crew(1, :idle(2), moves: 0, until: none)
+}
+
+test "taking back leaves a vehicle in the district where it was last reported" {
+  (before, after) = each(
+    (Status.idle(1), Status.idle(3)),
+    (driving(1, 0), driving(3, 0)),
+    (meal(1, false, 77), meal(3, false, 77)),
+  )
+
+  var mover = street([0, 0, 0, 0, 50], [0, 4], [before])
+  expect mover.accept_all() == [single(0, 4, 50)]
+  mover.report(0, each(driving(3, 4), driving(3, 2), :idle(3), meal(3, false)))
+  mover.take_back()
+  mover.expect_crew(0, after, moves: 0, until: none)
+  expect mover.uncovered() == [0, 1]
+}
+
+test "a slip that the simulator has already reported idle can still be taken back" {
+  var mover = just_sent()
+  mover.report(0, :idle(0))
+  mover.take_back()
+  mover.expect_crew(0, :idle(0), moves: 0, until: none)
+}

@@ -40,6 +40,18 @@ pub fn Status.base(self, town: Town) -> DistrictId? {
   }
 }
 
+// Returns an available vehicle's status, as it would be in another district.
+pub fn Status.in_district(self, district: DistrictId) -> Status {
+  proved require @position() is not none
+
+  match self {
+    :idle(_) => :idle(district)
+    :driving(drive) => :driving(Drive { ..drive, district })
+    :on_break(meal) => :on_break(MealBreak { ..meal, district })
+    :on_call(_) | :off_duty => panic("it's available")
+  }
+}
+
 // Returns when and where a busy crew expects to be free, if that's known.
 pub fn Status.release(self) -> Release? {
   match self {
