@@ -3,7 +3,7 @@
 
 import random
 import /bad_input { BadInput }
-import /standby { HeldBack, Leg, Move, Mover, Obstacle, Refusal, Settings }
+import /standby { CannotTakeBack, HeldBack, Leg, Move, Mover, Obstacle, Refusal, Settings }
 import /status { Drive, MealBreak, Release, Status }
 import /town { no_route }
 
@@ -25,6 +25,17 @@ data Model {
   now: Int = 0,
   // Each refusal, with its last second.
   refusals: List<(Refusal, Int)> = [],
+  latest: Latest? = none,
+}
+
+// The move that can be taken back.
+data Latest {
+  legs: List<Leg>,
+  // What each vehicle was doing before it.
+  fleet: List<Status>,
+  // The exercise as it would be without it, given the same ticks and reports.
+  never_made: Box<Model>,
+  gone_off_duty: List<Int> = [],
 }
 
 fn indexes(size: Size) -> List<Int> { List.filled_by(size, at => at) }
@@ -216,6 +227,7 @@ fn Model.stop_settling(edit self, vehicle: Int) {
 }
 
 fn Model.tick(edit self) {
+  if edit @latest is some(latest) { latest.never_made.tick() }
   @now += 1
   for vehicle in 0..@fleet.size {
     if @fleet[vehicle] is :on_call(_) | :driving(_) { @workloads[vehicle] += 1 }
@@ -225,6 +237,7 @@ fn Model.tick(edit self) {
 }
 
 fn Model.carry_out(edit self, legs: [Leg]) {
+  @latest = Latest { legs, fleet: @fleet, never_made: Box.of(Model { ..self, latest: none }) }
   for leg in legs {
     @move_counts[leg.vehicle] += 1
     from = if @fleet[leg.vehicle] is :driving(drive) { drive.destination } else { @start(leg) }
@@ -242,6 +255,37 @@ fn Model.report(edit self, vehicle: Int, status: Status) {
   if status is :off_duty {
     @workloads[vehicle] = 0
     @move_counts[vehicle] = 0
+  }
+
+  if edit @latest is some(latest) {
+    latest.never_made.report(vehicle, status)
+    if status is :off_duty { latest.gone_off_duty.push(vehicle) }
+  }
+}
+
+fn Model.why_not_take_back(self) -> CannotTakeBack? {
+  latest = @latest else return :nothing_to_take_back
+  for leg in latest.legs {
+    if @whereabouts(@fleet[leg.vehicle]) is none { return :unavailable(leg.vehicle) }
+    if latest.gone_off_duty.has(leg.vehicle) { return :new_shift(leg.vehicle) }
+  }
+
+  none
+}
+
+fn Model.take_back(edit self) {
+  latest = @latest.take() else panic("there's a move")
+  @move_counts = latest.never_made.move_counts
+  @settling_for = latest.never_made.settling_for
+  @left_behind = latest.never_made.left_behind
+  for leg in latest.legs {
+    district = @start(leg)
+    @fleet[leg.vehicle] = match latest.fleet[leg.vehicle] {
+      :driving(Drive { destination, .. }) => :driving(Drive { district, destination })
+      :on_break(MealBreak { ends_at, .. }) =>
+        :on_break(MealBreak { district, is_protected: false, ends_at })
+      else => :idle(district)
+    }
   }
 }
 
@@ -569,4 +613,76 @@ test "it agrees in a fixed set of restless exercises, which meets each limit oft
   expect obstacles.count(obstacle => obstacle is :out_of_moves(_)) > 100
   expect obstacles.count(obstacle => obstacle is :sent_back(_)) > 100
   expect obstacles.count(obstacle => obstacle is :not_urgent(_)) > 100
+}
+
+// Tries to take a move back in both, and returns why that failed, if it did.
+fn try_take_back(edit model: Model, edit mover: Mover) -> CannotTakeBack? {
+  before = copy mover
+  if model.why_not_take_back() is some(reason) {
+    expect mover.take_back() fails reason
+    expect mover == before
+    return reason
+  }
+
+  mover.take_back()
+  model.take_back()
+  expect mover.uncovered() == before.uncovered()
+  none
+}
+
+// Makes a move and takes it straight back. The model isn't told, so it has the earlier answers.
+fn check_no_trace(model: Model, take mover: Mover, legs: [Leg]) {
+  proposal = mover.propose()
+  held_back = mover.held_back()
+  mover.insist(as_move(legs, 0))
+  mover.take_back()
+  check_agreement(model, mover)
+  expect mover.propose() == proposal and mover.held_back() == held_back
+}
+
+data Attempt { legs: List<Leg>, failure: CannotTakeBack? }
+
+// Plays an exercise in which moves are often taken back, after a few other things have happened.
+fn compare_hesitant_exercise(seed: Int) -> List<Attempt> {
+  var rng = random.new(seed), model = small_model(edit rng), attempts = List<Attempt>()
+  var mover = Mover.new(model.demand, model.travel, model.posts, model.fleet, model.settings, 0)
+  for _ in 0..20 {
+    model.demand = small_numbers(edit rng, model.demand.size, 12)
+    model.settings = with_random_limits(edit rng, model.settings)
+    mover.set_demand(model.demand)
+    mover.set_settings(model.settings)
+    expect mover.propose() == model.best_move().map(legs => as_move(legs, model.gain(legs)))
+    expect mover.held_back() == model.held_back()
+
+    if rng.choice(model.every_move().filter(legs => model.is_worthwhile(legs))) is some(legs) {
+      check_no_trace(model, mover, legs)
+      try_move(edit model, edit mover, legs, is_insisting: rng.chance(0.7))
+    }
+
+    for _ in 0..rng.below(6) { take_step(edit rng, edit model, edit mover, none) }
+    make_mistake(edit rng, model, edit mover)
+    if rng.chance(0.6) {
+      legs = model.latest?.legs else []
+      attempts.push(Attempt { legs, failure: try_take_back(edit model, edit mover) })
+    }
+
+    check_agreement(model, mover)
+  }
+
+  attempts
+}
+
+test "it agrees about taking back in any hesitant exercise" (seed: Int) {
+  _ = compare_hesitant_exercise(seed)
+}
+
+test "it agrees in a fixed set of hesitant exercises, which meets each outcome often" {
+  set_time_limit(120s)
+  attempts = indexes(1500).flat_map(seed => compare_hesitant_exercise(seed))
+  expect attempts.count(attempt => attempt.failure is none and attempt.legs.size == 1) > 1000
+  expect attempts.count(attempt => attempt.failure is none and attempt.legs.size == 2) > 100
+  failures = attempts.filter_map(attempt => attempt.failure)
+  expect failures.count(failure => failure is :nothing_to_take_back) > 100
+  expect failures.count(failure => failure is :unavailable(_)) > 100
+  expect failures.count(failure => failure is :new_shift(_)) > 100
 }
