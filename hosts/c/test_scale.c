@@ -168,6 +168,38 @@ static void overrule(uint32_t max_drive) {
   expect(moves > 0 && insisted > 0 && slowest < limit_ms, "held-back moves are found in good time");
 }
 
+// The northern half of the fleet is on calls. Each move is taken back, and then made after all.
+static void hesitate(void) {
+  standby_Mover mover = city(2400);
+  for (int vehicle = 0; vehicle < VEHICLES / 2; vehicle++)
+    report(&mover, vehicle, (standby_Status){.kind = standby_Status_on_call});
+
+  double slowest = 0;
+  int moves = 0;
+  for (standby_MoveOrNone move; (move = standby_Mover_propose(&mover)).is_some; moves++) {
+    expect(standby_Mover_accept(&mover, &move.value).kind == standby_NothingOrObstacle_ok,
+           "a fresh proposal is accepted");
+    double start = cpu_ms();
+    standby_NothingOrCannotTakeBack result = standby_Mover_take_back(&mover);
+    double took = cpu_ms() - start;
+    if (took > slowest) slowest = took;
+    expect(result.kind == standby_NothingOrCannotTakeBack_ok, "the move is taken back");
+
+    standby_MoveOrNone again = standby_Mover_propose(&mover);
+    expect(again.is_some && again.value.lead.vehicle == move.value.lead.vehicle &&
+               again.value.lead.post == move.value.lead.post && again.value.gain == move.value.gain,
+           "it's proposed again");
+    expect(standby_Mover_accept(&mover, &again.value).kind == standby_NothingOrObstacle_ok,
+           "it's accepted again");
+  }
+
+  check_uncovered(&mover, VEHICLES / 2);
+  standby_drop_Mover(&mover);
+
+  printf("Second thoughts: %d moves, and the slowest was taken back in %.3f ms.\n", moves, slowest);
+  expect(moves > 0 && slowest < limit_ms, "moves are taken back in good time");
+}
+
 int main(void) {
   drain(600);
   drain(2400);
@@ -175,4 +207,5 @@ int main(void) {
   divert();
   overrule(2400);
   overrule(UINT32_MAX);
+  hesitate();
 }
