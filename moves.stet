@@ -191,6 +191,7 @@ export fn Mover.accept(edit self, move: Move) fails Obstacle {
   claim if fails { identical(self, old self) }
   claim @crews.size == old @crews.size
   claim identical(self, Mover { ..old self, crews: @crews, latest_move: @latest_move })
+  claim if succeeds { @latest_move == move }
   claim every vehicle, crew in old @crews { move.shifts(vehicle) or @crews[vehicle] == crew }
   claim every vehicle, crew in old @crews { @crews[vehicle].workload == crew.workload }
 
@@ -233,6 +234,7 @@ export fn Mover.insist(edit self, move: Move) fails Obstacle {
   claim if fails { identical(self, old self) }
   claim @crews.size == old @crews.size
   claim identical(self, Mover { ..old self, crews: @crews, latest_move: @latest_move })
+  claim if succeeds { @latest_move == move }
   claim every vehicle, crew in old @crews { move.shifts(vehicle) or @crews[vehicle] == crew }
   claim every vehicle, crew in old @crews { @crews[vehicle].workload == crew.workload }
   claim if succeeds { @has_set_off(old self, move.lead) }

@@ -278,13 +278,15 @@ spec fn is_taken_from(status: Status, district: Int) -> Bool {
 }
 
 // Whether the crew has one more move on its record, and is settling afresh. That carries on the
-// spell that it was in, if any, and otherwise begins one with this move.
+// spell that it was in, if any, and otherwise begins one with this move. Its earlier status and
+// spell are kept for taking the move back.
 spec fn Mover.has_noted_move(self, before: Mover, vehicle: Int) -> Bool {
   was = before.crews.get(vehicle) else return false
   crew = @crews.get(vehicle) else return false
   from = crew.taken_from.last() else return false
   crew.taken_from == was.taken_from + [from]
     and is_taken_from(was.status, from)
+    and crew.before_move == BeforeMove { status: was.status, spell: was.spell }
     and (crew.spell is none) == (before.settings.settle_time == 0)
     and if crew.spell is some(spell) {
       spell.last_second == before.now + before.settings.settle_time
@@ -294,6 +296,41 @@ spec fn Mover.has_noted_move(self, before: Mover, vehicle: Int) -> Bool {
           spell.first_move == was.taken_from.size
         }
     }
+}
+
+// Whether these are both waiting, or on the same meal break, or driving to the same destination.
+spec fn is_same_activity(status: Status, other: Status) -> Bool {
+  match status {
+    :idle(_) => other is :idle(_)
+    :driving(drive) => other is :driving(same) and same.destination == drive.destination
+    :on_break(meal) =>
+      other is :on_break(same) and same.ends_at == meal.ends_at and not same.is_protected
+    :on_call(_) | :off_duty => false
+  }
+}
+
+// Whether the crew has its earlier activity and spell again, and its last move is off its record.
+spec fn Mover.has_gone_back(self, before: Mover, vehicle: Int) -> Bool {
+  was = before.crews.get(vehicle) else return false
+  crew = @crews.get(vehicle) else return false
+  earlier = was.before_move else return false
+  from = was.taken_from.last() else return false
+  is_same_activity(earlier.status, crew.status)
+    and crew.spell == earlier.spell
+    and crew.taken_from + [from] == was.taken_from
+}
+
+spec fn Mover.bar_to_going_back(self, vehicle: Int) -> CannotTakeBack? {
+  crew = @crews.get(vehicle) else return :unavailable(vehicle)
+  if not is_available(crew.status) { return :unavailable(vehicle) }
+  if crew.before_move is none { :new_shift(vehicle) } else { none }
+}
+
+// Which reason is reported, if no move can be taken back.
+spec fn Mover.bar_to_taking_back(self) -> CannotTakeBack? {
+  move = @latest_move else return :nothing_to_take_back
+  @bar_to_going_back(move.lead.vehicle)
+    else @bar_to_going_back((move.backfill else move.lead).vehicle)
 }
 
 // Whether `best` disturbs fewer crews that are tired or at a meal than `other` does, or else fewer

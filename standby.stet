@@ -6,7 +6,7 @@ must not panic
 part coverage, moves, limits, take_back, refusals, rules, laws, proofs/gain
 
 import ./bad_input { BadInput }
-import ./crew { Crew }
+import ./crew { BeforeMove, Crew }
 import ./status { Drive, Release, Status }
 import ./town { Demand, DistrictId, Seconds, Town, no_route }
 
@@ -115,6 +115,7 @@ export fn Mover.new(
       and result.settings == settings
       and result.now == now
       and result.refused_until.is_empty()
+      and result.latest_move is none
   }
 
   town = Town.new(demand, travel, posts)
@@ -165,6 +166,7 @@ export fn Mover.advance_to(edit self, now: Seconds) fails BadInput {
     @crews[vehicle].taken_from == crew.taken_from and @crews[vehicle].spell == crew.spell
   }
 
+  claim every vehicle, crew in old @crews { @crews[vehicle].before_move == crew.before_move }
   claim if succeeds {
     every vehicle, crew in old @crews {
       @crews[vehicle].workload == workload_later(crew, now - old @now)
@@ -197,6 +199,15 @@ export fn Mover.report(edit self, vehicle: VehicleId, status: Status) fails BadI
   claim if succeeds {
     @crews[vehicle].spell
       == if status is :off_duty | :on_call(_) { none } else { (old @crews)[vehicle].spell }
+  }
+
+  // The same goes for what a crew would get back if its move were taken back.
+  claim if succeeds {
+    @crews[vehicle].before_move == match status {
+      :off_duty => none
+      :on_call(_) => (old @crews)[vehicle].before_move.map(was => BeforeMove { ..was, spell: none })
+      else => (old @crews)[vehicle].before_move
+    }
   }
 
   claim @crews.size == old @crews.size

@@ -15,6 +15,36 @@ pub type CannotTakeBack =
 // crews goes back to what it was doing, in the district where it is now. Its move count and
 // settling are as if the move had never been made, but its workload stays.
 export fn Mover.take_back(edit self) fails CannotTakeBack {
+  claim if (old self).bar_to_taking_back() is some(reason) { fails reason } else { succeeds }
+  claim if fails { identical(self, old self) } else { @latest_move is none }
+  claim @crews.size == old @crews.size
+  claim identical(self, Mover { ..old self, crews: @crews, latest_move: @latest_move })
+  claim every vehicle, crew in old @crews {
+    if succeeds and old @latest_move is some(move) and move.shifts(vehicle) {
+      @has_gone_back(old self, vehicle) and @crews[vehicle].workload == crew.workload
+    } else {
+      @crews[vehicle] == crew
+    }
+  }
+
+  // A crew on a call or a protected meal break is never moved.
+  claim every vehicle, crew in old @crews {
+    if crew.status is :on_call(_) or (crew.status is :on_break(meal) and meal.is_protected) {
+      @crews[vehicle] == crew
+    }
+  }
+
+  // No vehicle changes its district, so none comes off the uncovered list, or goes on it.
+  claim every vehicle, crew in old @crews {
+    every district: Int {
+      is_in(@crews[vehicle].status, district) == is_in(crew.status, district)
+    }
+  }
+
+  claim every district: Int {
+    @is_covered_now(district) == (old self).is_covered_now(district)
+  }
+
   move = @latest_move else fail :nothing_to_take_back
   @check_take_back(move.lead.vehicle)
   if move.backfill is some(backfill) { @check_take_back(backfill.vehicle) }
