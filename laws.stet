@@ -185,3 +185,53 @@ pub fn ticks_add_up(mover: Mover, sooner: Seconds, later: Seconds, vehicle: Vehi
   in_one.advance_to(later)
   in_two.workload(vehicle) == in_one.workload(vehicle)
 }
+
+// A move can always be taken back straight away, and then leaves no trace.
+pub fn taking_back_leaves_no_trace(mover: Mover, move: Move, is_insisting: Bool) -> Mover {
+  claim succeeds == if is_insisting { mover.is_worthwhile(move) } else { mover.is_acceptable(move) }
+  claim if succeeds { result.propose() == mover.propose() }
+  claim if succeeds { result.held_back() == mover.held_back() }
+  claim if succeeds { result.uncovered() == mover.uncovered() }
+  claim if succeeds {
+    every vehicle: VehicleId {
+      result.status(vehicle) == mover.status(vehicle)
+        and result.workload(vehicle) == mover.workload(vehicle)
+        and result.move_count(vehicle) == mover.move_count(vehicle)
+        and result.settling_until(vehicle) == mover.settling_until(vehicle)
+    }
+  }
+
+  var after = copy mover
+  if is_insisting { after.insist(move) } else { after.accept(move) }
+  after.take_back()
+  proof answered_alike(after, mover)
+  after
+}
+
+// Whatever is reported before a move is taken back, even a call that comes and goes, a crew's
+// count, its settling and the posts that it can't be sent back to are as if the move had never been
+// made.
+pub fn taking_back_late_is_as_if_never_made(
+  mover: Mover,
+  move: Move,
+  reports: ((VehicleId, Status), (VehicleId, Status)),
+  later: Seconds,
+  leg: Leg,
+) -> Bool {
+  claim if succeeds { result }
+
+  var made = copy mover, never_made = copy mover
+  made.insist(move)
+  made.report(reports.0.0, reports.0.1)
+  made.advance_to(later)
+  made.report(reports.1.0, reports.1.1)
+  made.take_back()
+
+  never_made.report(reports.0.0, reports.0.1)
+  never_made.advance_to(later)
+  never_made.report(reports.1.0, reports.1.1)
+  never_made.check_vehicle(leg.vehicle)
+  made.move_count(leg.vehicle) == never_made.move_count(leg.vehicle)
+    and made.settling_until(leg.vehicle) == never_made.settling_until(leg.vehicle)
+    and made.sends_back(leg) == never_made.sends_back(leg)
+}

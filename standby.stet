@@ -3,7 +3,7 @@
 // A panic would abort the simulator.
 must not panic
 
-part coverage, moves, limits, take_back, refusals, rules, laws, proofs/gain
+part coverage, moves, limits, take_back, refusals, rules, laws, proofs/gain, proofs/alike
 
 import ./bad_input { BadInput }
 import ./crew { BeforeMove, Crew }

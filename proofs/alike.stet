@@ -1,0 +1,48 @@
+// Why what's kept for taking a move back has no effect on any answer.
+
+part of standby
+
+// Whether two movers differ only in what they keep for taking a move back.
+spec fn Mover.is_like(self, other: Mover) -> Bool {
+  identical(@town, other.town)
+    and @settings == other.settings
+    and @now == other.now
+    and identical(@refused_until, other.refused_until)
+    and @crews.size == other.crews.size
+    and every vehicle, crew in @crews {
+      crew.status == other.crews[vehicle].status
+        and crew.workload == other.crews[vehicle].workload
+        and crew.taken_from == other.crews[vehicle].taken_from
+        and crew.spell == other.crews[vehicle].spell
+    }
+}
+
+proof fn judged_alike(a: Mover, b: Mover, move: Move) {
+  require a.is_like(b)
+  claim a.gain_of(move) == b.gain_of(move)
+  claim a.is_worthwhile(move) == b.is_worthwhile(move)
+  claim a.is_acceptable(move) == b.is_acceptable(move)
+  claim a.first_limit(move, move.gain) == b.first_limit(move, move.gain)
+  claim a.burden_of(move) == b.burden_of(move) and a.upset_of(move) == b.upset_of(move)
+  claim a.tie_breaks(move) == b.tie_breaks(move)
+
+  prove every d: Int { a.is_held(d) == b.is_held(d) }
+  prove every d: Int { a.is_gap(d) == b.is_gap(d) }
+  prove every d: Int { a.is_held_after(move, d) == b.is_held_after(move, d) }
+  prove every d: Int { a.diverts_from(move, d) == b.diverts_from(move, d) }
+  prove every d: Int { a.gain_in(move, d) == b.gain_in(move, d) }
+  prove a.is_fair(move) == b.is_fair(move)
+}
+
+// Each one's best move goes before the other's, and no two moves tie.
+proof fn answered_alike(a: Mover, b: Mover) {
+  require a.is_like(b)
+  claim a.propose() == b.propose()
+  claim a.held_back() == b.held_back()
+
+  if a.propose() is some(move) { judged_alike(a, b, move) }
+  if b.propose() is some(move) { judged_alike(a, b, move) }
+  prove a.propose() == b.propose()
+  if a.held_back() is some(held) { judged_alike(a, b, held.move) }
+  if b.held_back() is some(held) { judged_alike(a, b, held.move) }
+}
