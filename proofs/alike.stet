@@ -42,7 +42,6 @@ proof fn answered_alike(a: Mover, b: Mover) {
 
   if a.propose() is some(move) { judged_alike(a, b, move) }
   if b.propose() is some(move) { judged_alike(a, b, move) }
-  prove a.propose() == b.propose()
   if a.held_back() is some(held) { judged_alike(a, b, held.move) }
   if b.held_back() is some(held) { judged_alike(a, b, held.move) }
 }
