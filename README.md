@@ -69,6 +69,7 @@ int main(void) {
 | `accept` | Checks the move afresh, and marks its vehicles as driving. Report their progress and arrival. |
 | `held_back` | When there's no proposal, returns the best move that only the limits stop, and its obstacle. |
 | `insist` | Accepts a move in spite of the limits. Any other obstacle still stops it. |
+| `take_back` | Undoes the latest move that was accepted or insisted on, once. Read its vehicles' `status` afterwards. |
 | `refuse` | Rules out one vehicle's trip to one post, any move of a vehicle, or any move to a post, for a while. |
 | `status`, `workload`, `move_count`, `settling_until` | Read a vehicle's state back. |
 
@@ -94,6 +95,17 @@ them **settling** for `settle_time`, or until a call or going off duty, and othe
 | `not_urgent` | is settling, tired or at a meal, and the gain doesn't pass `urgent_threshold` |
 
 So when there's no proposal, ask `held_back`, and let the dispatcher decide whether to `insist`.
+
+**Taking a move back** returns each of its crews to waiting, to its meal break or to its earlier drive,
+with its move count and settling as if the move had never been made. Its workload stays, and so does
+its district: a vehicle that has been reported further on resumes from there. A chain is taken back
+whole or not at all. No limit or refusal stands in the way.
+
+| `take_back` fails with | If |
+|-|-|
+| `nothing_to_take_back` | no move has been made, or the latest has been taken back already |
+| `unavailable` | one of the move's crews is on a call, on a protected break or off duty |
+| `new_shift` | one of its vehicles has been off duty since, and so has a fresh crew |
 
 A release time is believed, however often it slips, so a crew that's always nearly free keeps a gap
 open. A simulator that doubts one can report the call without it. [NOTES.md](NOTES.md) has the finer
@@ -138,6 +150,17 @@ These hold for every map, fleet and order of calls. [rules.stet](rules.stet) def
 - A refusal lasts for the `refusal_time` that was set when it was made, and then lapses. Repeating it
   never cuts it short. It rules out only what it names, and only `refuse` makes or extends one.
 
+**Taking back**
+- A move can always be taken back straight away. The proposal, the held-back move, the uncovered list
+  and each crew's status, workload, count and settling are then as they were before it.
+- `take_back` fails in just the three cases above, with that reason, and then changes nothing. Only a
+  successful `accept` or `insist` makes a move the latest.
+- Otherwise each of the move's crews is waiting, at its meal with the same end, or driving to its
+  earlier destination, as it was before. Its count, its settling and the posts that it can't be sent
+  back to are as if the move had never been made, even after a call in between.
+- It changes no vehicle's district, no workload and no other crew, and leaves the uncovered list, the
+  clock, the refusals, the map and the settings alone.
+
 **The library's record of the exercise**
 - `new` and each update succeed exactly when their input is valid: the sizes fit, the vehicles, posts
   and districts exist, and the clock doesn't go back.
@@ -148,8 +171,8 @@ These hold for every map, fleet and order of calls. [rules.stet](rules.stet) def
   `workload` return what's stored.
 - A move count starts at 0, grows by one with each move that's accepted or insisted on, and is cleared
   by going off duty. Each such move restarts settling with the `settle_time` of that moment, and a
-  call or going off duty ends it. Nothing else changes either, except that settling runs out.
-  `move_count` and `settling_until` return them.
+  call or going off duty ends it. Nothing else changes either, except that settling runs out and a
+  move can be taken back. `move_count` and `settling_until` return them.
 - A call that fails changes nothing, and no call can overflow or index out of range.
 
 **If `standby.h` seems to disagree,** believe this list. The released header puts the three claims that
@@ -165,8 +188,9 @@ proved. The library believes the simulator's times, demand and reports, so a cre
 been reported can still be moved. "Allowed" moves have one vehicle or a chain of two, and each is
 judged alone. A longer chain or a different order of moves might do better, and one proposal may call
 back a vehicle that an earlier one sent, once its crew has stopped settling. The limits only know of
-accepted moves, and not of a drive that's merely reported. A crew keeps a few bytes for each of its
-moves, until it goes off duty.
+accepted moves, and not of a drive that's merely reported. Nor do they know of a move that was taken
+back, however far its vehicle had driven. A crew keeps a few bytes for each of its moves, until it goes
+off duty.
 
 A gain is about the town once the drives of up to `max_drive` have ended, so a district can be out of
 reach until then. It doesn't look further ahead, so a vehicle can be sent to a post that a far-off one

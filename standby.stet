@@ -234,8 +234,8 @@ export fn Mover.workload(self, vehicle: VehicleId) -> Seconds? {
   @crews.get(vehicle)?.workload
 }
 
-// Returns how many accepted moves a crew has been in since it was last off duty, or none if there's
-// no such vehicle.
+// Returns how many accepted moves a crew has been in since it was last off duty, less any that were
+// taken back, or none if there's no such vehicle.
 export fn Mover.move_count(self, vehicle: VehicleId) -> Int? {
   claim if 0 <= vehicle < @crews.size {
     result == @crews[vehicle].taken_from.size
