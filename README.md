@@ -113,8 +113,18 @@ rules.
 
 ## What's proved
 
-These hold for every map, fleet and order of calls. [rules.stet](rules.stet) defines their terms, and
-[laws.stet](laws.stet) has the rules about several calls in a row.
+These hold for every map and fleet, in whatever order the functions are used. In them:
+- A vehicle is **available** if it's waiting, driving or on an unprotected meal break.
+- A crew is **tired** if its workload, which is its time on calls and drives less its breaks, is more
+  than `tired_after`.
+- A move is **allowed** if each of its vehicles is available, and goes to a new post within
+  `max_drive`, with no refusal in force against that. In a chain, the first vehicle can't be far off,
+  and the second takes exactly the post that the first gives up.
+- The **demand that will be covered** is what's in reach once the drives under way have ended. Far-off
+  vehicles are left out of it, and one that's cut off by a closed road counts where it is.
+
+[rules.stet](rules.stet) has the exact terms, and [laws.stet](laws.stet) has the rules about several
+steps in a row.
 
 **Proposals and the uncovered list**
 - A crew on a call, on a protected break or off duty is never in a proposed, held-back or accepted
@@ -122,12 +132,12 @@ These hold for every map, fleet and order of calls. [rules.stet](rules.stet) def
 - A proposal's gain is exactly as defined above, and is more than the threshold.
 - A proposal that diverts a far-off vehicle raises the demand that will be covered by more than the
   threshold, even after taking off the districts that were waiting for that vehicle and are left out.
-- The uncovered list has exactly the districts that no available vehicle can reach in time.
-- No drive in a move is longer than `max_drive`, or goes against a refusal that's in force. No chain
-  is led by a far-off vehicle.
-- If any allowed move within the limits passes the threshold, one is proposed. No other such move
-  disturbs fewer crews that are tired or at a meal, or as few and fewer that are settling, or as few of
-  both for a greater gain. Ties are broken in the order that NOTES.md gives.
+- The uncovered list has exactly the districts that no available vehicle can reach in time from where
+  it is now.
+- Every proposed or held-back move is allowed.
+- If any allowed move within the limits passes the threshold, the best of them is proposed. That's the
+  one with the fewest crews that are tired or at a meal, then the fewest that are settling, and then
+  the greatest gain. Ties are broken in the order that NOTES.md gives.
 
 **The limits**
 - No move that's proposed, or that `accept` takes, meets any of the three obstacles above.
@@ -143,8 +153,7 @@ These hold for every map, fleet and order of calls. [rules.stet](rules.stet) def
 - `insist` succeeds exactly when the move is allowed and passes the threshold, and `accept` exactly when
   it's also within the limits. Each of its vehicles is then driving to its post from where it was, so
   neither changes the uncovered list. No other vehicle is touched.
-- Either way, the move raises the demand that will be covered by more than the threshold, once
-  every vehicle with an open road has arrived. Far-off vehicles are left out of that, before and after.
+- Either way, the move raises the demand that will be covered by more than the threshold.
 - A move that leaves a far-off vehicle alone is accepted exactly when it would be if that vehicle
   were off duty.
 - A refusal lasts for the `refusal_time` that was set when it was made, and then lapses. Repeating it
@@ -155,17 +164,19 @@ These hold for every map, fleet and order of calls. [rules.stet](rules.stet) def
   and each crew's status, workload, count and settling are then as they were before it.
 - `take_back` fails in just the three cases above, with that reason, and then changes nothing. Only a
   successful `accept` or `insist` makes a move the latest.
-- Otherwise each of the move's crews is waiting, at its meal with the same end, or driving to its
-  earlier destination, as it was before. Its count, its settling and the posts that it can't be sent
-  back to are as if the move had never been made, even after a call in between.
-- It changes no vehicle's district, no workload and no other crew, and leaves the uncovered list, the
-  clock, the refusals, the map and the settings alone.
+- When it succeeds, each of the move's crews goes back to waiting, to its meal with the same end, or to
+  its drive to the earlier destination. It does so in the district where it was last reported. That
+  replaces any wait, drive or meal reported since, even if the old meal's end has passed.
+- Each crew's count, its settling and the posts that it can't be sent back to are as if the move had
+  never been made, even if it has been on a call since.
+- Taking back changes no vehicle's district, no workload and no other crew, and leaves the uncovered
+  list, the clock, the refusals, the map and the settings alone.
 
 **The library's record of the exercise**
 - `new` and each update succeed exactly when their input is valid: the sizes fit, the vehicles, posts
   and districts exist, and the clock doesn't go back.
-- They store what they're given, and no call changes anything but its own part. For example, only
-  `set_settings` changes the settings, and nothing changes the posts or the size of the fleet.
+- They store what they're given, and no function changes anything but its own part. For example,
+  only `set_settings` changes the settings, and nothing changes the posts or the size of the fleet.
 - A workload starts at 0, grows on calls and drives, shrinks on breaks and is cleared by going off
   duty. Nothing else changes it, and it doesn't depend on how often the clock is set. `status` and
   `workload` return what's stored.
@@ -173,7 +184,7 @@ These hold for every map, fleet and order of calls. [rules.stet](rules.stet) def
   by going off duty. Each such move restarts settling with the `settle_time` of that moment, and a
   call or going off duty ends it. Nothing else changes either, except that settling runs out and a
   move can be taken back. `move_count` and `settling_until` return them.
-- A call that fails changes nothing, and no call can overflow or index out of range.
+- A function that fails changes nothing, and none can overflow or index out of range.
 
 **If `standby.h` seems to disagree,** believe this list. The released header puts the three claims that
 begin `every pub method` under "not proved", as Stet does with any claim of that form.
@@ -185,11 +196,16 @@ header lists as proved.
 
 They're about the Stet source. The compiler and the code that passes values to and from C aren't
 proved. The library believes the simulator's times, demand and reports, so a crew whose call hasn't
-been reported can still be moved. "Allowed" moves have one vehicle or a chain of two, and each is
-judged alone. A longer chain or a different order of moves might do better, and one proposal may call
-back a vehicle that an earlier one sent, once its crew has stopped settling. The limits only know of
-accepted moves, and not of a drive that's merely reported. Nor do they know of a move that was taken
-back, however far its vehicle had driven. A crew keeps a few bytes for each of its moves, until it goes
+been reported can still be moved.
+
+A move has one vehicle or a chain of two, and each is judged alone. If no allowed move passes the
+threshold, a gap stays open with nothing proposed or held back. A longer chain or a different order of
+moves might do better, and one proposal may call back a vehicle that an earlier one sent, once its crew
+has stopped settling.
+
+The limits don't count a drive that's merely reported, or a move that was taken back. So a trainee who
+takes a move back after its vehicle has arrived keeps the new post, and the move neither counts toward
+`max_moves` nor leaves the crew settling. A crew keeps a few bytes for each of its moves, until it goes
 off duty.
 
 A gain is about the town once the drives of up to `max_drive` have ended, so a district can be out of
@@ -206,7 +222,8 @@ while another changes it.
   fleets and, without the limits, on ones of dozens.
 - Calls from C, by the programs in hosts/c/.
 - Speed. On a city of 4,900 districts, 200 posts and 400 vehicles, the slowest proposal or held-back
-  move in those programs took under a tenth of a second.
+  move in those programs took under a tenth of a second. With the fleet bunched at one end, a review
+  measured 0.3 s, and 7 s if every district also had a post.
 
 ## What's checked at run time
 
