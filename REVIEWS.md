@@ -54,3 +54,55 @@ These gaps are as README.md describes them, and earlier tickets settled or asked
 - A chain's middle post was uncovered between the lead's leaving and the backfill's arrival.
 - After five drives that were merely reported, a crew with `max_moves` 1 was still proposed.
 - A made-up `kind` stops the call with a panic.
+
+## 2027-01-09, at 3a2907b
+
+A second review, of what the first left out. I found no new bug. The demo's detour, above, still
+happens 23 times a run.
+
+### What I tried
+All of it was from C or C++, against a release built by README.md's commands.
+- Larger towns with the limits on: 10,600 random exercises of 200 steps, on up to 267 districts and 75
+  vehicles, against a new brute-force model. They had about 35,000 proposed chains, 297,000 held-back
+  moves and 62,000 take-backs, bursts of refusals, and demands whose sums pass 32 bits. Every answer,
+  obstacle and read-back agreed.
+- The way in from C, in the same exercises: junk in padding and in unused fields, inputs freed straight
+  after each call, the mover relocated at each step, and `standby_TRY` with and without a heap. 600 of
+  them ran under sanitizers or valgrind, which found nothing. Nor did sanitizers in the demo.
+- Running out of memory at each allocation of `new`, `propose`, `accept`, `refuse`, `set_travel` and
+  `uncovered`. Each stop was reported as that.
+- Two rules meeting: a call during a chain, a road that closes and reopens, a release on the last
+  second, refused trips and posts, a `refusal_time` of 0, and an old proposal after the demand changed.
+- Times, changing one argument at a time, on up to 10,000 districts and 1,000 vehicles. Nothing was
+  slower than the first review's bunched fleet, and 1,000 lapsed refusals added about a third. Answering
+  every proposal for such a fleet took 4 s with 200 posts, and 79 s with a post in all 4,900 districts.
+
+### For the owner to decide
+The first five follow NOTES.md or standby.h, but could hurt a user. Unless an item says otherwise, the
+town and settings are those of the `take_back` ticket, with four posts 400 s apart.
+1. **A rested crew's tiny move can shut out a tired crew's urgent one for good.** Demands are 1000, 11,
+   900, 0. Every trip between districts takes 800 s, except that 0 to 1 and 3 to 2 take 400 s, and 3 to
+   0 takes 200 s. Vehicle 0 is idle at 0. Vehicle 1 is idle at 3, with a workload of 3,601. The proposal
+   is vehicle 0 to post 1, gain 11. Once that's accepted, vehicle 1 alone covers district 0, so the
+   demand of 900 stays uncovered, with nothing proposed or held back, and insisting fails with
+   `too_little_gain`. With a workload of 3,600, or a demand of 10 for the 11, the proposal is vehicle 1
+   to post 2, gain 900. The dispatcher is never shown that this move was passed over.
+2. **A call during a chain leaves the middle post empty for all of `settle_time`.** 0 to 2 takes 800 s,
+   demands are 0, 1000, 50, 0, and vehicles 0 and 1 are idle at 0 and 1. Accept the chain of vehicle 1
+   to post 2 and vehicle 0 to post 1, gain 50. At 10, vehicle 0 is called away. Vehicle 1 is still in
+   district 1, but drives on and leaves the 1,000 behind. Taking back fails with `unavailable`, and its
+   return, gain 950, is held back as `sent_back` until 901. Only insisting mends it sooner, so a
+   simulator that doesn't ask `held_back` shows nothing.
+3. **A diverted crew can't return to a post that it never reached.** Demands are 0, 1000, 50, 0, and the
+   only vehicle is driving from 0 to 1 when that road closes. It's sent to post 2, gain 50. The road
+   reopens at once, and its move to post 1, gain 950, is held back as `sent_back`.
+4. **An old proposal is accepted for a far smaller gain than it showed.** With demands 0, 1000, 0, 0,
+   the only vehicle is proposed from 0 to post 1, gain 1,000. Demands become 989, 1000, 0, 0. Accepting
+   it succeeds, for a gain of 11, and the simulator isn't told the new gain.
+5. **Waiting isn't rest, and a refusal outlasts the crew.** A crew with a workload of 3,601 is still
+   tired after ten hours idle, and a gain of 50 is held back. A refusal of a vehicle still binds the
+   fresh crew that takes it over after it has been off duty.
+6. **A stopped call can lose more than README.md says.** It says that inside `standby_TRY` "the mover
+   that the call was changing is lost". That's so with a NULL heap. With a `standby_Heap`, a made-up
+   `kind` for one mover also lost a second mover on that heap, and running out of memory in `propose`,
+   which changes nothing, lost its mover. Later calls gave `standby_HEAP_LOST`. standby_rt.h says so.
