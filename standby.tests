@@ -975,3 +975,79 @@ test "a slip that the simulator has already reported idle can still be taken bac
   mover.take_back()
   mover.expect_crew(0, :idle(0), moves: 0, until: none)
 }
+
+// The square, just after vehicle 0 has been sent to post 1 from a meal that ends at 1,800.
+fn sent_from_meal() -> Mover {
+  var mover = square()
+  mover.set_demand([0, 150, 0, 0])
+  mover.report(0, meal(0, false, 1800))
+  mover.accept(single(0, 1, 150))
+  mover
+}
+
+test "a move can't be taken back after a call, even if its crew is driving to that post again" {
+  var mover = sent_from_meal()
+  mover.advance_to(60)
+  mover.report(0, :on_call(none))
+  mover.expect_no_take_back(:unavailable(0))
+  mover.advance_to(9000)
+  mover.report(0, driving(3, 1))
+  mover.expect_no_take_back(:too_late(0))
+  mover.expect_no_take_back(:too_late(0))
+  mover.expect_crew(0, driving(3, 1), moves: 1, until: none)
+  expect mover.workload(0) == 9000
+}
+
+test "a move can't be taken back after arrival, so it still counts toward the limits" {
+  var mover = just_sent(Settings { ..limited, max_moves: 1 })
+  mover.advance_to(400)
+  mover.report(0, :idle(1))
+  mover.expect_no_take_back(:too_late(0))
+  mover.set_demand([90, 50, 0, 0])
+  mover.expect_held_back(single(0, 0, 40), :out_of_moves(0))
+  mover.insist(single(0, 0, 40))
+  mover.take_back()
+  mover.expect_crew(0, :idle(1), moves: 1, until: 900)
+}
+
+test "any report but of the move's own drive ends the chance to take it back for good" {
+  (status, at_first, later) = each<(Status, CannotTakeBack, CannotTakeBack)>(
+    (:idle(0), :too_late(0), :too_late(0)),
+    (meal(0, false), :too_late(0), :too_late(0)),
+    (driving(0, 2), :too_late(0), :too_late(0)),
+    (meal(0, true), :unavailable(0), :too_late(0)),
+    (:off_duty, :unavailable(0), :new_shift(0)),
+  )
+
+  var mover = just_sent()
+  mover.report(0, status)
+  mover.expect_no_take_back(at_first)
+  expect mover.status(0) == status
+  mover.report(0, driving(0, 1))
+  mover.expect_no_take_back(later)
+}
+
+// The square, just after a chain of vehicle 1 from post 1 to 2, and vehicle 0 from 0 to 1.
+fn chain_just_sent() -> Mover {
+  var mover = square()
+  mover.set_time(0, 2, 800)
+  mover.set_demand([0, 1000, 50, 0])
+  mover.report(1, :idle(1))
+  expect mover.accept_all() == [chain((1, 2), (0, 1), 50)]
+  mover
+}
+
+test "it's too late for a whole chain once either crew arrives, and other reasons come first" {
+  var mover = chain_just_sent()
+  mover.report(0, :idle(1))
+  mover.expect_no_take_back(:too_late(0))
+  mover.expect_crew(0, :idle(1), moves: 1, until: 900)
+  mover.expect_crew(1, driving(1, 2), moves: 1, until: 900)
+  mover.report(1, :idle(2))
+  mover.expect_no_take_back(:too_late(1))
+  mover.report(0, :on_call(none))
+  mover.expect_no_take_back(:unavailable(0))
+  mover.report(0, :off_duty)
+  mover.report(0, :idle(1))
+  mover.expect_no_take_back(:new_shift(0))
+}

@@ -10,6 +10,8 @@ pub type CannotTakeBack =
   | unavailable(VehicleId)
   // The vehicle has been off duty since the move, so it has a fresh crew.
   | new_shift(VehicleId)
+  // Since the move, the vehicle has been reported doing something other than driving to its post.
+  | too_late(VehicleId)
 
 // Undoes the latest move that was accepted or insisted on, and a chain as a whole. Each of its
 // crews goes back to what it was doing, in the district where it is now. Its move count and
