@@ -235,3 +235,26 @@ pub fn taking_back_late_is_as_if_never_made(
     and made.settling_until(leg.vehicle) == never_made.settling_until(leg.vehicle)
     and made.sends_back(leg) == never_made.sends_back(leg)
 }
+
+// What the simulator says of one vehicle, and when.
+pub data Report { at: Seconds, vehicle: VehicleId, status: Status }
+
+// Taking back never undoes an arrival, a call, a break or another drive, however many reports have
+// come since. Nothing else ends the chance to take a move back.
+pub fn taking_back_undoes_no_report(mover: Mover, move: Move, reports: [Report]) -> Bool {
+  claim if succeeds {
+    result == every report in reports {
+      if move.shifts(report.vehicle) { move.is_followed_by(report.vehicle, report.status) }
+    }
+  }
+
+  var after = copy mover
+  after.insist(move)
+  for report in reports {
+    after.advance_to(report.at)
+    after.report(report.vehicle, report.status)
+  }
+
+  after.take_back() catch _ { return false }
+  true
+}

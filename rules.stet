@@ -298,6 +298,13 @@ spec fn Mover.has_noted_move(self, before: Mover, vehicle: Int) -> Bool {
     }
 }
 
+// Whether this is one of the move's vehicles, driving to the post that the move gave it.
+spec fn Move.is_followed_by(self, vehicle: Int, status: Status) -> Bool {
+  status is :driving(drive)
+    and (@lead == Leg { vehicle, post: drive.destination }
+      or @backfill == Leg { vehicle, post: drive.destination })
+}
+
 // Whether these are both waiting, or on the same meal break, or driving to the same destination.
 spec fn is_same_activity(status: Status, other: Status) -> Bool {
   match status {

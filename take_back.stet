@@ -36,6 +36,13 @@ export fn Mover.take_back(edit self) fails CannotTakeBack {
     }
   }
 
+  // All that's ever undone is a drive to the post that the move gave the crew.
+  claim if succeeds and old @latest_move is some(move) {
+    every vehicle, crew in old @crews {
+      @crews[vehicle] == crew or move.is_followed_by(vehicle, crew.status)
+    }
+  }
+
   // No vehicle changes its district, so none comes off the uncovered list, or goes on it.
   claim every vehicle, crew in old @crews {
     every district: Int {

@@ -35,7 +35,8 @@ data Latest {
   fleet: List<Status>,
   // The exercise as it would be without it, given the same ticks and reports.
   never_made: Box<Model>,
-  gone_off_duty: List<Int> = [],
+  // Each vehicle that has been reported on since, and what was said.
+  reports: List<(Int, Status)> = [],
 }
 
 fn indexes(size: Size) -> List<Int> { List.filled_by(size, at => at) }
@@ -259,7 +260,7 @@ fn Model.report(edit self, vehicle: Int, status: Status) {
 
   if edit @latest is some(latest) {
     latest.never_made.report(vehicle, status)
-    if status is :off_duty { latest.gone_off_duty.push(vehicle) }
+    latest.reports.push((vehicle, status))
   }
 }
 
@@ -267,7 +268,14 @@ fn Model.why_not_take_back(self) -> CannotTakeBack? {
   latest = @latest else return :nothing_to_take_back
   for leg in latest.legs {
     if @whereabouts(@fleet[leg.vehicle]) is none { return :unavailable(leg.vehicle) }
-    if latest.gone_off_duty.has(leg.vehicle) { return :new_shift(leg.vehicle) }
+    if latest.reports.has((leg.vehicle, :off_duty)) { return :new_shift(leg.vehicle) }
+  }
+
+  for leg in latest.legs {
+    for (vehicle, status) in latest.reports {
+      is_on_course = status is :driving(drive) and drive.destination == leg.post
+      if vehicle == leg.vehicle and not is_on_course { return :too_late(vehicle) }
+    }
   }
 
   none
@@ -640,6 +648,14 @@ fn check_no_trace(model: Model, take mover: Mover, legs: [Leg]) {
   expect mover.propose() == proposal and mover.held_back() == held_back
 }
 
+// Reports one of the latest move's vehicles as driving to its post, from any district.
+fn report_progress(edit rng: random.Rng, edit model: Model, edit mover: Mover) {
+  leg = rng.choice(model.latest?.legs else []) else return
+  status = Status.driving(Drive { district: rng.below(model.demand.size), destination: leg.post })
+  mover.report(leg.vehicle, status)
+  model.report(leg.vehicle, status)
+}
+
 data Attempt { legs: List<Leg>, failure: CannotTakeBack? }
 
 // Plays an exercise in which moves are often taken back, after a few other things have happened.
@@ -659,7 +675,11 @@ fn compare_hesitant_exercise(seed: Int) -> List<Attempt> {
       try_move(edit model, edit mover, legs, is_insisting: rng.chance(0.7))
     }
 
-    for _ in 0..rng.below(6) { take_step(edit rng, edit model, edit mover, none) }
+    for _ in 0..rng.below(6) {
+      take_step(edit rng, edit model, edit mover, none)
+      if rng.chance(0.3) { report_progress(edit rng, edit model, edit mover) }
+    }
+
     make_mistake(edit rng, model, edit mover)
     if rng.chance(0.6) {
       legs = model.latest?.legs else []
@@ -685,4 +705,5 @@ test "it agrees in a fixed set of hesitant exercises, which meets each outcome o
   expect failures.count(failure => failure is :nothing_to_take_back) > 100
   expect failures.count(failure => failure is :unavailable(_)) > 100
   expect failures.count(failure => failure is :new_shift(_)) > 100
+  expect failures.count(failure => failure is :too_late(_)) > 100
 }
