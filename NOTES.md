@@ -1,13 +1,7 @@
 # Notes
 
 ## Open questions
-The ticket for `take_back` doesn't say what happens if a move's crew has been reported on since.
-- **Should a move be taken back once its vehicle has left the district?** It is, and the crew waits,
-  eats or drives on from where it was last reported, since only a report changes that (rule 9). So a
-  move that's taken back after the vehicle has arrived leaves it at the new post, with nothing counted.
-- **Should a call or a protected break end the chance to take a move back?** It only fails while that
-  lasts (rule 1). Afterwards the move can be taken back, however old it is. Going off duty ends the
-  chance for good.
+None.
 
 ## What must always hold
 1. A crew on a call or a protected meal break is never moved, not even by accepting an old proposal,
@@ -36,6 +30,8 @@ The ticket for `take_back` doesn't say what happens if a move's crew has been re
 14. A move that's taken back straight away leaves no trace: the proposal, the held-back move, the
     uncovered list and all that's read back about a crew are as they were before it.
 15. An attempt to take back that fails changes nothing.
+16. Taking back never undoes an arrival, a call, a break or another drive that has been reported since
+    the move.
 
 ## Other rules that a user would notice
 - Every length of time includes its last second: `response_time`, `max_drive`, `lookahead`,
@@ -97,14 +93,17 @@ The ticket for `take_back` doesn't say what happens if a move's crew has been re
 - Insisting gets past the limits and nothing else. The move counts, and starts settling, like any other.
 - Only the latest move that was accepted or insisted on can be taken back, only once, and a chain only
   whole. A failed attempt to accept, insist or take back doesn't change which move is the latest.
+- A move can be taken back only while each of its crews is still on the drive that the move gave it. A
+  report of driving to that post, from any district, even the post's own, keeps the chance open. Any
+  other valid report about one of those crews ends it for good. The clock, a refused report and
+  reports about other vehicles don't.
 - Taking back returns each crew to waiting, to its meal break with the same end, or to its drive to the
-  earlier destination, in the district where it is now. That replaces any wait, drive or unprotected
-  break that has been reported since.
+  earlier destination, in the district where it is now.
 - Its move count and settling are then as if the move had never been made. An earlier spell has its old
-  last second again, unless a call has ended it since, and the move doesn't count toward `sent_back`.
-  The workload stays as it is.
+  last second again, and the move doesn't count toward `sent_back`. The workload stays as it is.
 - Taking back is neither a move nor a refusal. No gain is needed, no limit, refusal or length of drive
   stops it, and the same move may be proposed again.
 - It fails with `unavailable` while one of the move's crews is on a call, on a protected break or off
   duty, and otherwise with `new_shift` if that vehicle has been off duty since the move. The lead is
-  judged before the backfill.
+  judged before the backfill. Only if neither crew has one of those does it fail with `too_late`, for
+  the lead before the backfill.

@@ -69,7 +69,7 @@ int main(void) {
 | `accept` | Checks the move afresh, and marks its vehicles as driving. Report their progress and arrival. |
 | `held_back` | When there's no proposal, returns the best move that only the limits stop, and its obstacle. |
 | `insist` | Accepts a move in spite of the limits. Any other obstacle still stops it. |
-| `take_back` | Undoes the latest move that was accepted or insisted on, once. Read its vehicles' `status` afterwards. |
+| `take_back` | Undoes the latest move that was accepted or insisted on, once, while its crews are on their way. Read its vehicles' `status` afterwards. |
 | `refuse` | Rules out one vehicle's trip to one post, any move of a vehicle, or any move to a post, for a while. |
 | `status`, `workload`, `move_count`, `settling_until` | Read a vehicle's state back. |
 
@@ -106,6 +106,7 @@ whole or not at all. No limit or refusal stands in the way.
 | `nothing_to_take_back` | no move has been made, or the latest has been taken back already |
 | `unavailable` | one of the move's crews is on a call, on a protected break or off duty |
 | `new_shift` | one of its vehicles has been off duty since, and so has a fresh crew |
+| `too_late` | neither crew has one of those, but one has been reported doing anything but driving to its post, even if it's now driving there again |
 
 A release time is believed, however often it slips, so a crew that's always nearly free keeps a gap
 open. A simulator that doubts one can report the call without it. [NOTES.md](NOTES.md) has the finer
@@ -162,13 +163,16 @@ steps in a row.
 **Taking back**
 - A move can always be taken back straight away. The proposal, the held-back move, the uncovered list
   and each crew's status, workload, count and settling are then as they were before it.
-- `take_back` fails in just the three cases above, with that reason, and then changes nothing. Only a
+- `take_back` fails in just the four cases above, with that reason, and then changes nothing. Only a
   successful `accept` or `insist` makes a move the latest.
+- After any number of reports and changes of the clock, a move can be taken back exactly when each
+  report about its crews was of driving to the post that it gave them. So taking back never undoes an
+  arrival, a call, a break or another drive.
 - When it succeeds, each of the move's crews goes back to waiting, to its meal with the same end, or to
-  its drive to the earlier destination. It does so in the district where it was last reported. That
-  replaces any wait, drive or meal reported since, even if the old meal's end has passed.
+  its drive to the earlier destination. It does so in the district where it was last reported, even if
+  the meal's end has passed.
 - Each crew's count, its settling and the posts that it can't be sent back to are as if the move had
-  never been made, even if it has been on a call since.
+  never been made.
 - Taking back changes no vehicle's district, no workload and no other crew, and leaves the uncovered
   list, the clock, the refusals, the map and the settings alone.
 
@@ -203,10 +207,8 @@ threshold, a gap stays open with nothing proposed or held back. A longer chain o
 moves might do better, and one proposal may call back a vehicle that an earlier one sent, once its crew
 has stopped settling.
 
-The limits don't count a drive that's merely reported, or a move that was taken back. So a trainee who
-takes a move back after its vehicle has arrived keeps the new post, and the move neither counts toward
-`max_moves` nor leaves the crew settling. A crew keeps a few bytes for each of its moves, until it goes
-off duty.
+The limits don't count a drive that's merely reported, or a move that was taken back. A crew keeps a few
+bytes for each of its moves, until it goes off duty.
 
 A gain is about the town once the drives of up to `max_drive` have ended, so a district can be out of
 reach until then. It doesn't look further ahead, so a vehicle can be sent to a post that a far-off one

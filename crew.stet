@@ -11,7 +11,8 @@ pub data Crew {
   taken_from: List<DistrictId> = [],
   // Its latest spell of settling, which may have run out.
   spell: Spell? = none,
-  // What it goes back to if its latest move of this shift is taken back.
+  // What it goes back to if its latest move is taken back. This is kept only while it's on the
+  // drive that the move gave it.
   before_move: BeforeMove? = none,
 }
 
@@ -61,24 +62,24 @@ pub fn Crew.has_just_left(self, post: DistrictId, now: Seconds) -> Bool {
 }
 
 pub fn Crew.report(edit self, status: Status) {
+  if not @status.is_same_drive(status) { @before_move = none }
+
   // Whoever takes over a vehicle that's been off duty starts fresh.
   if status is :off_duty { self = Crew { status } } else { @status = status }
-  if status is :on_call(_) {
-    @spell = none
-
-    // The call would have ended an earlier spell too, so taking a move back mustn't revive it.
-    if edit @before_move is some(before) { before.spell = none }
-  }
+  if status is :on_call(_) { @spell = none }
 }
 
 // Begins a drive that a move asks for.
-pub fn Crew.set_off(edit self, drive: Drive, now: Seconds, settle_time: Seconds) {
+pub fn Crew.set_off(edit self, post: DistrictId, now: Seconds, settle_time: Seconds) {
+  proved require @status.position() is not none
+
+  here = @status.position() else panic("it's available")
   @before_move = BeforeMove { status: @status, spell: @spell }
   first_move = @spell_at(now)?.first_move else @taken_from.size
   last_second = Int(now) + settle_time
   @spell = if settle_time == 0 { none } else { Spell { first_move, last_second } }
-  @taken_from.push(if @status is :driving(earlier) { earlier.destination } else { drive.district })
-  @status = :driving(drive)
+  @taken_from.push(if @status is :driving(earlier) { earlier.destination } else { here })
+  @status = :driving(Drive { district: here, destination: post })
 }
 
 // Undoes `set_off`, except that the vehicle stays where it was last reported.

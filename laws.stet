@@ -208,9 +208,8 @@ pub fn taking_back_leaves_no_trace(mover: Mover, move: Move, is_insisting: Bool)
   after
 }
 
-// Whatever is reported before a move is taken back, even a call that comes and goes, a crew's
-// count, its settling and the posts that it can't be sent back to are as if the move had never been
-// made.
+// Whatever is reported before a move is taken back, a crew's count, its settling and the posts that
+// it can't be sent back to are as if the move had never been made.
 pub fn taking_back_late_is_as_if_never_made(
   mover: Mover,
   move: Move,
@@ -250,7 +249,16 @@ pub fn taking_back_undoes_no_report(mover: Mover, move: Move, reports: [Report])
 
   var after = copy mover
   after.insist(move)
-  for report in reports {
+  for at, report in reports {
+    invariant after.latest_move == move
+    invariant every vehicle in 0..after.crews.size {
+      if move.shifts(vehicle) {
+        after.is_on_its_way(vehicle) == every earlier in reports[..at] {
+          if earlier.vehicle == vehicle { move.is_followed_by(vehicle, earlier.status) }
+        }
+      }
+    }
+
     after.advance_to(report.at)
     after.report(report.vehicle, report.status)
   }

@@ -277,8 +277,9 @@ fn Mover.check_move(self, move: Move) -> Int fails Obstacle {
 fn Mover.carry_out(edit self, move: Move) {
   proved require @is_fair(move)
 
-  @send(move.lead)
-  if move.backfill is some(backfill) { @send(backfill) }
+  settle_time = @settings.settle_time
+  @crews[move.lead.vehicle].set_off(move.lead.post, @now, settle_time)
+  if move.backfill is some(leg) { @crews[leg.vehicle].set_off(leg.post, @now, settle_time) }
   @latest_move = move
   proof coverage_follows(old self, self, move)
 }
@@ -288,13 +289,6 @@ fn Mover.is_led_from_far_off(self, move: Move) -> Bool {
   move.backfill is not none
     and @crews.get(move.lead.vehicle) is some(crew)
     and @is_far_off(crew.status)
-}
-
-fn Mover.send(edit self, leg: Leg) {
-  proved require @allows(leg)
-
-  drive = Drive { district: @start_of(leg), destination: leg.post }
-  @crews[leg.vehicle].set_off(drive, @now, @settings.settle_time)
 }
 
 // Why a move can't be made.

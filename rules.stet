@@ -330,14 +330,23 @@ spec fn Mover.has_gone_back(self, before: Mover, vehicle: Int) -> Bool {
 spec fn Mover.bar_to_going_back(self, vehicle: Int) -> CannotTakeBack? {
   crew = @crews.get(vehicle) else return :unavailable(vehicle)
   if not is_available(crew.status) { return :unavailable(vehicle) }
-  if crew.before_move is none { :new_shift(vehicle) } else { none }
+  if crew.taken_from.is_empty() { :new_shift(vehicle) } else { none }
+}
+
+// Whether the crew has been on the drive that its latest move gave it ever since that move.
+spec fn Mover.is_on_its_way(self, vehicle: Int) -> Bool {
+  @crews.get(vehicle)?.before_move is not none
 }
 
 // Which reason is reported, if no move can be taken back.
 spec fn Mover.bar_to_taking_back(self) -> CannotTakeBack? {
   move = @latest_move else return :nothing_to_take_back
-  @bar_to_going_back(move.lead.vehicle)
-    else @bar_to_going_back((move.backfill else move.lead).vehicle)
+  lead = move.lead.vehicle
+  last = (move.backfill else move.lead).vehicle
+  if (@bar_to_going_back(lead) else @bar_to_going_back(last)) is some(reason) { return reason }
+  if not @is_on_its_way(lead) { return :too_late(lead) }
+  if not @is_on_its_way(last) { return :too_late(last) }
+  none
 }
 
 // Whether `best` disturbs fewer crews that are tired or at a meal than `other` does, or else fewer

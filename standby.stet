@@ -73,6 +73,14 @@ pub type Mover {
         0 <= leg.vehicle < @crews.size and leg.vehicle != move.lead.vehicle
       }
   }
+  // A crew keeps what it would go back to only while it's driving to the move's post.
+  claim if @latest_move is some(move) {
+    every vehicle, crew in @crews {
+      if move.shifts(vehicle) and crew.before_move is not none {
+        move.is_followed_by(vehicle, crew.status)
+      }
+    }
+  }
   // Only the simulator's report changes what a busy crew is doing.
   claim every pub method except [report] {
     @crews.size == (old @crews).size and every vehicle, crew in old @crews {
@@ -181,7 +189,8 @@ export fn Mover.advance_to(edit self, now: Seconds) fails BadInput {
   @now = now
 }
 
-// Records a change in what a vehicle is doing, or in where it is.
+// Records a change in what a vehicle is doing, or in where it is. If the latest move gave it a
+// drive, any report but of driving to that post ends the chance to take the move back.
 export fn Mover.report(edit self, vehicle: VehicleId, status: Status) fails BadInput {
   claim succeeds == (0 <= vehicle < @crews.size and fits_map(status, @town.demand.size))
   claim if fails { identical(self, old self) }
@@ -201,13 +210,14 @@ export fn Mover.report(edit self, vehicle: VehicleId, status: Status) fails BadI
       == if status is :off_duty | :on_call(_) { none } else { (old @crews)[vehicle].spell }
   }
 
-  // The same goes for what a crew would get back if its move were taken back.
+  // Only a report of the same drive keeps the chance to take a move back.
   claim if succeeds {
-    @crews[vehicle].before_move == match status {
-      :off_duty => none
-      :on_call(_) => (old @crews)[vehicle].before_move.map(was => BeforeMove { ..was, spell: none })
-      else => (old @crews)[vehicle].before_move
-    }
+    @crews[vehicle].before_move
+      == if status is :driving(_) and is_same_activity(status, (old @crews)[vehicle].status) {
+        (old @crews)[vehicle].before_move
+      } else {
+        none
+      }
   }
 
   claim @crews.size == old @crews.size

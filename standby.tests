@@ -943,15 +943,15 @@ test "a move isn't taken back from the crew of a later shift" {
   mover.expect_no_take_back(:new_shift(vehicle))
 }
 
-test "a move can be taken back once a crew is free again, but a call has ended its settling" {
-  (busy, until) = each<(Status, Int?)>((:on_call(none), none), (meal(1, true), 900))
+test "a move can't be taken back once a busy crew is free again" {
+  (busy, until) = each<(Status, Int?)>((:on_call(none), none), (meal(1, true), 960))
   var mover = chain_insisted_on()
   mover.report(0, busy)
   mover.expect_no_take_back(:unavailable(0))
   mover.report(0, :idle(0))
-  mover.take_back()
-  mover.expect_crew(0, :idle(0), moves: 1, until: until)
-  mover.expect_crew(1, :idle(2), moves: 0, until: none)
+  mover.expect_no_take_back(:too_late(0))
+  mover.expect_crew(0, :idle(0), moves: 2, until: until)
+  mover.expect_crew(1, driving(2, 3), moves: 1, until: 960)
 }
 
 test "taking back leaves a vehicle in the district where it was last reported" {
@@ -963,15 +963,23 @@ test "taking back leaves a vehicle in the district where it was last reported" {
 
   var mover = street([0, 0, 0, 0, 50], [0, 4], [before])
   expect mover.accept_all() == [single(0, 4, 50)]
-  mover.report(0, each(driving(3, 4), driving(3, 2), :idle(3), meal(3, false)))
+  mover.report(0, driving(3, 4))
   mover.take_back()
   mover.expect_crew(0, after, moves: 0, until: none)
   expect mover.uncovered() == [0, 1]
 }
 
-test "a slip that the simulator has already reported idle can still be taken back" {
+test "another drive, a wait or a meal makes it too late, whatever the crew was doing before" {
+  before = each(Status.idle(1), driving(1, 0), meal(1, false, 77))
+  var mover = street([0, 0, 0, 0, 50], [0, 4], [before])
+  expect mover.accept_all() == [single(0, 4, 50)]
+  mover.report(0, each(driving(3, 2), driving(3, 0), :idle(3), meal(3, false)))
+  mover.expect_no_take_back(:too_late(0))
+}
+
+test "a report that's refused doesn't end the chance to take a move back" {
   var mover = just_sent()
-  mover.report(0, :idle(0))
+  expect mover.report(0, :idle(4)) fails :unknown_district(4)
   mover.take_back()
   mover.expect_crew(0, :idle(0), moves: 0, until: none)
 }

@@ -40,6 +40,11 @@ pub fn Status.base(self, town: Town) -> DistrictId? {
   }
 }
 
+// Whether both are drives to the same destination, from any district.
+pub fn Status.is_same_drive(self, other: Status) -> Bool {
+  self is :driving(drive) and other is :driving(later) and later.destination == drive.destination
+}
+
 // Returns an available vehicle's status, as it would be in another district.
 pub fn Status.in_district(self, district: DistrictId) -> Status {
   proved require @position() is not none

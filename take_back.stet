@@ -13,9 +13,10 @@ pub type CannotTakeBack =
   // Since the move, the vehicle has been reported doing something other than driving to its post.
   | too_late(VehicleId)
 
-// Undoes the latest move that was accepted or insisted on, and a chain as a whole. Each of its
-// crews goes back to what it was doing, in the district where it is now. Its move count and
-// settling are as if the move had never been made, but its workload stays.
+// Undoes the latest move that was accepted or insisted on, and a chain as a whole, so long as each
+// of its crews is still on the drive that the move gave it. Each goes back to what it was doing, in
+// the district where it is now. Its move count and settling are as if the move had never been made,
+// but its workload stays.
 export fn Mover.take_back(edit self) fails CannotTakeBack {
   claim if (old self).bar_to_taking_back() is some(reason) { fails reason } else { succeeds }
   claim if fails { identical(self, old self) } else { @latest_move is none }
@@ -55,18 +56,28 @@ export fn Mover.take_back(edit self) fails CannotTakeBack {
   }
 
   move = @latest_move else fail :nothing_to_take_back
-  @check_take_back(move.lead.vehicle)
-  if move.backfill is some(backfill) { @check_take_back(backfill.vehicle) }
+  @check_same_crew_is_free(move.lead.vehicle)
+  @check_same_crew_is_free(move.last_leg().vehicle)
+  @check_still_on_its_way(move.lead.vehicle)
+  @check_still_on_its_way(move.last_leg().vehicle)
 
   @crews[move.lead.vehicle].take_back_move()
   if move.backfill is some(backfill) { @crews[backfill.vehicle].take_back_move() }
   @latest_move = none
 }
 
-fn Mover.check_take_back(self, vehicle: VehicleId) fails CannotTakeBack {
+fn Mover.check_same_crew_is_free(self, vehicle: VehicleId) fails CannotTakeBack {
   proved require @has_vehicle(vehicle)
 
   crew = @crews[vehicle]
   if crew.status.position() is none { fail :unavailable(vehicle) }
-  if crew.before_move is none { fail :new_shift(vehicle) }
+
+  // The move added to this count, and only going off duty can have cleared it.
+  if crew.move_count() == 0 { fail :new_shift(vehicle) }
+}
+
+fn Mover.check_still_on_its_way(self, vehicle: VehicleId) fails CannotTakeBack {
+  proved require @has_vehicle(vehicle)
+
+  if @crews[vehicle].before_move is none { fail :too_late(vehicle) }
 }

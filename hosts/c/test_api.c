@@ -182,7 +182,7 @@ static void a_move_is_held_back_until_the_dispatcher_insists(void) {
   standby_drop_Mover(&mover);
 }
 
-static void a_chain_is_taken_back_once_its_crews_are_free(void) {
+static void a_chain_is_taken_back_only_while_its_crews_are_on_their_way(void) {
   standby_Mover mover = street();
   standby_NothingOrCannotTakeBack result = standby_Mover_take_back(&mover);
   EXPECT(result.kind == standby_NothingOrCannotTakeBack_failed);
@@ -192,6 +192,12 @@ static void a_chain_is_taken_back_once_its_crews_are_free(void) {
   standby_MoveOrNone move = standby_Mover_propose(&mover);
   EXPECT(move.is_some && move.value.backfill.is_some);
   EXPECT(standby_Mover_accept(&mover, &move.value).kind == standby_NothingOrObstacle_ok);
+  EXPECT(standby_Mover_take_back(&mover).kind == standby_NothingOrCannotTakeBack_ok);
+  standby_Status status = standby_Mover_status(&mover, 0).value;
+  EXPECT(status.kind == standby_Status_idle && status.idle == 1);
+  EXPECT(standby_Mover_move_count(&mover, 0).value == 0 && standby_Mover_move_count(&mover, 1).value == 0);
+
+  EXPECT(standby_Mover_accept(&mover, &move.value).kind == standby_NothingOrObstacle_ok);
   EXPECT(standby_Mover_report(&mover, 1, &on_call).kind == OK);
   result = standby_Mover_take_back(&mover);
   EXPECT(result.kind == standby_NothingOrCannotTakeBack_failed);
@@ -199,10 +205,9 @@ static void a_chain_is_taken_back_once_its_crews_are_free(void) {
 
   standby_Status free_again = idle(3);
   EXPECT(standby_Mover_report(&mover, 1, &free_again).kind == OK);
-  EXPECT(standby_Mover_take_back(&mover).kind == standby_NothingOrCannotTakeBack_ok);
-  standby_Status status = standby_Mover_status(&mover, 0).value;
-  EXPECT(status.kind == standby_Status_idle && status.idle == 1);
-  EXPECT(standby_Mover_move_count(&mover, 0).value == 0 && standby_Mover_move_count(&mover, 1).value == 0);
+  result = standby_Mover_take_back(&mover);
+  EXPECT(result.kind == standby_NothingOrCannotTakeBack_failed);
+  EXPECT(result.failed.kind == standby_CannotTakeBack_too_late && result.failed.too_late == 1);
   standby_drop_Mover(&mover);
 }
 
@@ -246,7 +251,7 @@ int main(void) {
   a_vehicle_that_is_cut_off_is_replaced();
   a_vehicle_that_is_far_off_is_not_waited_for();
   a_move_is_held_back_until_the_dispatcher_insists();
-  a_chain_is_taken_back_once_its_crews_are_free();
+  a_chain_is_taken_back_only_while_its_crews_are_on_their_way();
   bad_numbers_come_back_as_failures();
   a_bad_kind_stops_the_call();
   puts("The C tests passed.");
