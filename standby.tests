@@ -1059,3 +1059,60 @@ test "it's too late for a whole chain once either crew arrives, and other reason
   mover.report(0, :idle(1))
   mover.expect_no_take_back(:new_shift(0))
 }
+
+test "a crew that was waiting drives back there, and that drive isn't a move" {
+  var mover = just_sent()
+  mover.advance_to(100)
+  mover.report(0, driving(2, 1))
+  mover.take_back()
+  mover.expect_crew(0, driving(2, 0), moves: 0, until: none)
+  expect mover.workload(0) == 100
+  expect mover.uncovered() == [0, 1, 3] and mover.propose() == single(0, 1, 50)
+}
+
+test "it drives back even from the new post's district, and is idle only if it hasn't left" {
+  (district, status) = each((1, driving(1, 0)), (0, Status.idle(0)))
+  var mover = just_sent()
+  mover.advance_to(100)
+  mover.report(0, driving(district, 1))
+  mover.take_back()
+  mover.expect_crew(0, status, moves: 0, until: none)
+}
+
+test "no long drive, closed road, missing post or refusal stops it driving back" {
+  hurdle = each("long drive", "closed road", "no post", "refusal")
+  posts: List<DistrictId> = if hurdle == "no post" { [1, 2, 3] } else { [0, 1, 2, 3] }
+  var mover = Mover.new([0, 50, 0, 0], square().town.travel, posts, [:idle(0)], limited, 0)
+  if hurdle == "long drive" { mover.set_time(2, 0, 601) }
+  if hurdle == "closed road" { mover.set_time(2, 0, no_route) }
+  expect mover.accept_all() == [single(0, 1, 50)]
+  mover.advance_to(100)
+  mover.report(0, driving(2, 1))
+  if hurdle == "refusal" { mover.refuse(:post(0)) }
+  mover.take_back()
+  mover.expect_crew(0, driving(2, 0), moves: 0, until: none)
+}
+
+test "a meal resumes where the crew is now" {
+  var mover = sent_from_meal()
+  mover.report(0, driving(2, 1))
+  mover.take_back()
+  mover.expect_crew(0, meal(2, false, 1800), moves: 0, until: none)
+}
+
+test "and so does an earlier drive" {
+  var mover = square()
+  mover.report(0, driving(3, 0))
+  expect mover.accept_all() == [single(0, 1, 50)]
+  mover.report(0, driving(2, 1))
+  mover.take_back()
+  mover.expect_crew(0, driving(2, 0), moves: 0, until: none)
+}
+
+test "each crew of a chain goes back to where it was waiting" {
+  var mover = chain_just_sent()
+  mover.report(1, driving(3, 2))
+  mover.take_back()
+  mover.expect_crew(0, :idle(0), moves: 0, until: none)
+  mover.expect_crew(1, driving(3, 1), moves: 0, until: none)
+}
