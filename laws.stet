@@ -266,3 +266,35 @@ pub fn taking_back_undoes_no_report(mover: Mover, move: Move, reports: [Report])
   after.take_back() catch _ { return false }
   true
 }
+
+// Taking back never leaves a crew idle anywhere but where it was waiting before the move, and one
+// that was waiting is there or on its way there. This returns one crew's status afterwards.
+pub fn taking_back_strands_no_crew(
+  mover: Mover,
+  move: Move,
+  reports: [Report],
+  vehicle: VehicleId,
+) -> Status? {
+  claim if succeeds and move.shifts(vehicle) and result is some(:idle(_)) {
+    result == mover.status(vehicle)
+  }
+
+  claim if succeeds and move.shifts(vehicle) and mover.status(vehicle) is some(:idle(home)) {
+    result is some(status) and (status == :idle(home) or is_driving_to(status, home))
+  }
+
+  var after = copy mover
+  after.insist(move)
+  for report in reports {
+    invariant after.latest_move == move
+    invariant if move.shifts(vehicle) and after.crews.get(vehicle)?.before_move is some(before) {
+      before.status == mover.status(vehicle)
+    }
+
+    after.advance_to(report.at)
+    after.report(report.vehicle, report.status)
+  }
+
+  after.take_back()
+  after.status(vehicle)
+}

@@ -305,13 +305,22 @@ spec fn Move.is_followed_by(self, vehicle: Int, status: Status) -> Bool {
       or @backfill == Leg { vehicle, post: drive.destination })
 }
 
-// Whether these are both waiting, or on the same meal break, or driving to the same destination.
-spec fn is_same_activity(status: Status, other: Status) -> Bool {
-  match status {
-    :idle(_) => other is :idle(_)
-    :driving(drive) => other is :driving(same) and same.destination == drive.destination
+spec fn is_driving_to(status: Status, district: Int) -> Bool {
+  status is :driving(drive) and drive.destination == district
+}
+
+// Whether the status takes up the earlier one again. That's waiting in the same district or driving
+// back there from another, or being on the same meal break, or driving to the same destination.
+spec fn resumes(status: Status, earlier: Status) -> Bool {
+  match earlier {
+    :idle(home) => if is_in(status, home) {
+      status is :idle(_)
+    } else {
+      is_driving_to(status, home)
+    }
+    :driving(drive) => is_driving_to(status, drive.destination)
     :on_break(meal) =>
-      other is :on_break(same) and same.ends_at == meal.ends_at and not same.is_protected
+      status is :on_break(same) and same.ends_at == meal.ends_at and not same.is_protected
     :on_call(_) | :off_duty => false
   }
 }
@@ -322,7 +331,7 @@ spec fn Mover.has_gone_back(self, before: Mover, vehicle: Int) -> Bool {
   crew = @crews.get(vehicle) else return false
   earlier = was.before_move else return false
   from = was.taken_from.last() else return false
-  is_same_activity(earlier.status, crew.status)
+  resumes(crew.status, earlier.status)
     and crew.spell == earlier.spell
     and crew.taken_from + [from] == was.taken_from
 }

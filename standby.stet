@@ -213,11 +213,12 @@ export fn Mover.report(edit self, vehicle: VehicleId, status: Status) fails BadI
   // Only a report of the same drive keeps the chance to take a move back.
   claim if succeeds {
     @crews[vehicle].before_move
-      == if status is :driving(_) and is_same_activity(status, (old @crews)[vehicle].status) {
-        (old @crews)[vehicle].before_move
-      } else {
-        none
-      }
+      == if (old @crews)[vehicle].status is :driving(drive)
+          and is_driving_to(status, drive.destination) {
+            (old @crews)[vehicle].before_move
+          } else {
+            none
+          }
   }
 
   claim @crews.size == old @crews.size

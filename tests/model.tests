@@ -292,6 +292,7 @@ fn Model.take_back(edit self) {
       :driving(Drive { destination, .. }) => :driving(Drive { district, destination })
       :on_break(MealBreak { ends_at, .. }) =>
         :on_break(MealBreak { district, is_protected: false, ends_at })
+      :idle(home) if home != district => :driving(Drive { district, destination: home })
       else => :idle(district)
     }
   }
