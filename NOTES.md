@@ -32,6 +32,7 @@ None.
 15. An attempt to take back that fails changes nothing.
 16. Taking back never undoes an arrival, a call, a break or another drive that has been reported since
     the move.
+17. Taking back never leaves a crew idle anywhere but where it was waiting before the move.
 
 ## Other rules that a user would notice
 - Every length of time includes its last second: `response_time`, `max_drive`, `lookahead`,
@@ -97,12 +98,15 @@ None.
   report of driving to that post, from any district, even the post's own, keeps the chance open. Any
   other valid report about one of those crews ends it for good. The clock, a refused report and
   reports about other vehicles don't.
-- Taking back returns each crew to waiting, to its meal break with the same end, or to its drive to the
-  earlier destination, in the district where it is now.
+- Taking back returns a crew to its meal break, with the same end even if that has passed, or to its
+  drive to the earlier destination, in the district where it is now.
+- A crew that was waiting is idle again if it's in the same district, and otherwise drives back there,
+  whether or not that has a post. That's like a drive that's merely reported, so it may be far off or
+  cut off, and can be diverted.
 - Its move count and settling are then as if the move had never been made. An earlier spell has its old
   last second again, and the move doesn't count toward `sent_back`. The workload stays as it is.
-- Taking back is neither a move nor a refusal. No gain is needed, no limit, refusal or length of drive
-  stops it, and the same move may be proposed again.
+- Taking back is neither a move nor a refusal. No gain is needed, no limit, refusal, closed road or
+  length of drive stops it, and the same move may be proposed again.
 - It fails with `unavailable` while one of the move's crews is on a call, on a protected break or off
   duty, and otherwise with `new_shift` if that vehicle has been off duty since the move. The lead is
   judged before the backfill. Only if neither crew has one of those does it fail with `too_late`, for

@@ -98,8 +98,10 @@ So when there's no proposal, ask `held_back`, and let the dispatcher decide whet
 
 **Taking a move back** returns each of its crews to waiting, to its meal break or to its earlier drive,
 with its move count and settling as if the move had never been made. Its workload stays, and so does
-its district: a vehicle that has been reported further on resumes from there. A chain is taken back
-whole or not at all. No limit or refusal stands in the way.
+its district: a meal or a drive resumes from there, and a crew that has left the district where it was
+waiting drives back. Report that drive's progress and arrival like any other. It isn't a move, and no
+limit, refusal, closed road or length of drive stands in its way. A chain is taken back whole or not at
+all, and only while each of its crews is still on the drive that it was given.
 
 | `take_back` fails with | If |
 |-|-|
@@ -168,9 +170,10 @@ steps in a row.
 - After any number of reports and changes of the clock, a move can be taken back exactly when each
   report about its crews was of driving to the post that it gave them. So taking back never undoes an
   arrival, a call, a break or another drive.
-- When it succeeds, each of the move's crews goes back to waiting, to its meal with the same end, or to
-  its drive to the earlier destination. It does so in the district where it was last reported, even if
-  the meal's end has passed.
+- When it succeeds, a crew that was waiting is idle if it's in the same district, and otherwise is
+  driving back there. Taking back leaves no crew idle anywhere else.
+- Any other crew of the move goes back to its meal with the same end, even if that has passed, or to its
+  drive to the earlier destination. It does so in the district where it was last reported.
 - Each crew's count, its settling and the posts that it can't be sent back to are as if the move had
   never been made.
 - Taking back changes no vehicle's district, no workload and no other crew, and leaves the uncovered

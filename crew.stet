@@ -82,14 +82,14 @@ pub fn Crew.set_off(edit self, post: DistrictId, now: Seconds, settle_time: Seco
   @status = :driving(Drive { district: here, destination: post })
 }
 
-// Undoes `set_off`, except that the vehicle stays where it was last reported.
+// Undoes `set_off`, except that the vehicle goes on from where it was last reported.
 pub fn Crew.take_back_move(edit self) {
   proved require @status.position() is not none
   proved require @before_move is some(before) and before.status.position() is not none
 
   here = @status.position() else panic("it's available")
   before = @before_move.take() else panic("it has been moved")
-  @status = before.status.in_district(here)
+  @status = before.status.resumed_from(here)
   @spell = before.spell
   _ = @taken_from.pop()
 }

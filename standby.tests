@@ -956,7 +956,7 @@ test "a move can't be taken back once a busy crew is free again" {
 
 test "taking back leaves a vehicle in the district where it was last reported" {
   (before, after) = each(
-    (Status.idle(1), Status.idle(3)),
+    (Status.idle(1), driving(3, 1)),
     (driving(1, 0), driving(3, 0)),
     (meal(1, false, 77), meal(3, false, 77)),
   )

@@ -45,12 +45,14 @@ pub fn Status.is_same_drive(self, other: Status) -> Bool {
   self is :driving(drive) and other is :driving(later) and later.destination == drive.destination
 }
 
-// Returns an available vehicle's status, as it would be in another district.
-pub fn Status.in_district(self, district: DistrictId) -> Status {
+// Returns the status of an available vehicle that takes this one up again from the given district.
+// A meal or a drive can go on anywhere, but a crew has to drive back to where it was waiting.
+pub fn Status.resumed_from(self, district: DistrictId) -> Status {
   proved require @position() is not none
 
   match self {
-    :idle(_) => :idle(district)
+    :idle(home) if home == district => self
+    :idle(home) => :driving(Drive { district, destination: home })
     :driving(drive) => :driving(Drive { ..drive, district })
     :on_break(meal) => :on_break(MealBreak { ..meal, district })
     :on_call(_) | :off_duty => panic("it's available")

@@ -14,9 +14,9 @@ pub type CannotTakeBack =
   | too_late(VehicleId)
 
 // Undoes the latest move that was accepted or insisted on, and a chain as a whole, so long as each
-// of its crews is still on the drive that the move gave it. Each goes back to what it was doing, in
-// the district where it is now. Its move count and settling are as if the move had never been made,
-// but its workload stays.
+// of its crews is still on the drive that the move gave it. Each resumes its meal or its earlier
+// drive from where it is now, or drives back to where it was waiting, unless it's there already.
+// Its move count and settling are as if the move had never been made, but its workload stays.
 export fn Mover.take_back(edit self) fails CannotTakeBack {
   claim if (old self).bar_to_taking_back() is some(reason) { fails reason } else { succeeds }
   claim if fails { identical(self, old self) } else { @latest_move is none }

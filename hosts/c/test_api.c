@@ -192,9 +192,14 @@ static void a_chain_is_taken_back_only_while_its_crews_are_on_their_way(void) {
   standby_MoveOrNone move = standby_Mover_propose(&mover);
   EXPECT(move.is_some && move.value.backfill.is_some);
   EXPECT(standby_Mover_accept(&mover, &move.value).kind == standby_NothingOrObstacle_ok);
+  standby_Status on_its_way = {.kind = standby_Status_driving, .driving = {4, 5}};
+  EXPECT(standby_Mover_report(&mover, 1, &on_its_way).kind == OK);
   EXPECT(standby_Mover_take_back(&mover).kind == standby_NothingOrCannotTakeBack_ok);
   standby_Status status = standby_Mover_status(&mover, 0).value;
   EXPECT(status.kind == standby_Status_idle && status.idle == 1);
+  status = standby_Mover_status(&mover, 1).value;
+  EXPECT(status.kind == standby_Status_driving);
+  EXPECT(status.driving.district == 4 && status.driving.destination == 3);
   EXPECT(standby_Mover_move_count(&mover, 0).value == 0 && standby_Mover_move_count(&mover, 1).value == 0);
 
   EXPECT(standby_Mover_accept(&mover, &move.value).kind == standby_NothingOrObstacle_ok);
