@@ -12,7 +12,18 @@ compile test_api
 tmp/hosts/test_api
 
 compile demo
-tmp/hosts/demo
+tmp/hosts/demo > tmp/hosts/demo.txt
+cat tmp/hosts/demo.txt
+
+# The demo prints these rows, and README.md quotes them.
+for row in \
+  'Without limits   4501 (93.9%)    7749                22' \
+  'With limits      4472 (93.3%)    6285                12'
+do
+  for file in tmp/hosts/demo.txt README.md; do
+    grep -qF "$row" "$file" || { echo "$file lacks the row: $row" >&2; exit 1; }
+  done
+done
 
 compile test_scale
 tmp/hosts/test_scale
