@@ -66,7 +66,20 @@ static standby_Status status_of(const Simulator *sim, int vehicle) {
   return standby_Mover_status(&sim->mover, vehicle).value;
 }
 
+// Whether a minute of this drive leads to that status. The vehicle is idle at its destination if it
+// had no more than that to go, and otherwise is a minute nearer.
+static bool is_progress(standby_Drive drive, standby_Status next) {
+  uint32_t left = travel_time(drive.district, drive.destination);
+  if (left <= MINUTE) return next.kind == standby_Status_idle && next.idle == drive.destination;
+  return next.kind == standby_Status_driving && next.driving.destination == drive.destination &&
+         travel_time(next.driving.district, drive.destination) == left - MINUTE;
+}
+
 static void report(Simulator *sim, int vehicle, standby_Status status) {
+  standby_Status was = status_of(sim, vehicle);
+  if (was.kind == standby_Status_driving && status.kind != standby_Status_on_call)
+    require(is_progress(was.driving, status), "keep a vehicle on its way to its post");
+
   standby_NothingOrBadInput result = standby_Mover_report(&sim->mover, vehicle, &status);
   require(result.kind == standby_NothingOrBadInput_ok, "report a status");
 }
