@@ -16,7 +16,7 @@ and without the moves, and with and without the limits on them. With a `settle_t
 
                     Calls in time  Drives  Most by one crew
     Without limits   4501 (93.9%)    7749                22
-    With limits      4476 (93.4%)    6283                12
+    With limits      4472 (93.3%)    6285                12
 
 ## Call it
 

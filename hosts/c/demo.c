@@ -111,6 +111,8 @@ static void begin(Simulator *sim, standby_Settings chosen) {
 }
 
 static int next_district(int from, int to) {
+  // A move can send a driving vehicle to the post in the district that it's passing through.
+  if (from == to) return to;
   if (from % WIDTH != to % WIDTH) return from + (from % WIDTH < to % WIDTH ? 1 : -1);
   return from + (from < to ? WIDTH : -WIDTH);
 }
