@@ -234,4 +234,12 @@ while another changes it.
 
 A status or refusal whose `kind` isn't one of the header's aborts the process, as running out of memory
 does. So can a `bool` that's neither 0 nor 1, as in a struct that wasn't initialized. Inside
-`standby_TRY` the process carries on, but the mover that the call was changing is lost.
+`standby_TRY` the process carries on, and what's lost depends on the heap that it was given.
+- **With a `standby_Heap`,** everything that was made with that heap is freed and lost. That's every
+  mover on it and every uncovered list, even if the call was about another mover, or only read one, as
+  `propose` does. Later calls with that heap give `standby_HEAP_LOST`. So give each mover its own heap
+  if one mustn't take the others with it.
+- **With `NULL` for the heap,** only the mover that the call was changing is lost, so a call that only
+  reads loses none. That mover's memory leaks, as does any that the call was using.
+
+Never use or drop what has been lost.

@@ -247,6 +247,41 @@ static void a_bad_kind_stops_the_call(void) {
   EXPECT(standby_TRY(NULL, standby_Mover_refuse(&second, &refusal)) == standby_PANICKED);
 }
 
+// Without a heap, that's the only mover that's lost.
+static void a_stop_without_a_heap_spares_other_movers(void) {
+  standby_Mover first = street(), second = street();
+  standby_Status status = {.kind = 99};
+  EXPECT(standby_TRY(NULL, standby_Mover_report(&first, 0, &status)) == standby_PANICKED);
+  EXPECT(standby_TRY(NULL, standby_Mover_report(&second, 2, &on_call)) == standby_RETURNED);
+  EXPECT(standby_Mover_propose(&second).is_some);
+  standby_drop_Mover(&second);
+}
+
+static void a_stop_loses_every_mover_on_its_heap_and_no_other(void) {
+  static standby_Heap shared, apart;
+  static standby_Mover first, second, third;
+  EXPECT(standby_TRY(&shared, first = street()) == standby_RETURNED);
+  EXPECT(standby_TRY(&shared, second = street()) == standby_RETURNED);
+  EXPECT(standby_TRY(&apart, third = street()) == standby_RETURNED);
+
+  standby_Status status = {.kind = 99};
+  EXPECT(standby_TRY(&shared, standby_Mover_report(&first, 0, &status)) == standby_PANICKED);
+  EXPECT(standby_TRY(&shared, standby_Mover_report(&second, 2, &on_call)) == standby_HEAP_LOST);
+  EXPECT(standby_TRY(&apart, standby_Mover_report(&third, 2, &on_call)) == standby_RETURNED);
+  EXPECT(standby_Mover_propose(&third).is_some);
+  standby_free_heap(&apart);
+}
+
+static void a_stop_loses_its_heap_even_if_the_call_only_reads(void) {
+  static standby_Heap heap;
+  static standby_Mover mover;
+  EXPECT(standby_TRY(&heap, mover = street()) == standby_RETURNED);
+  heap.limit = 1;
+  EXPECT(standby_TRY(&heap, standby_Mover_propose(&mover)) == standby_OUT_OF_MEMORY);
+  heap.limit = 0;
+  EXPECT(standby_TRY(&heap, standby_Mover_propose(&mover)) == standby_HEAP_LOST);
+}
+
 int main(void) {
   a_call_leaves_a_gap();
   a_chain_is_proposed_and_accepted();
@@ -259,5 +294,8 @@ int main(void) {
   a_chain_is_taken_back_only_while_its_crews_are_on_their_way();
   bad_numbers_come_back_as_failures();
   a_bad_kind_stops_the_call();
+  a_stop_without_a_heap_spares_other_movers();
+  a_stop_loses_every_mover_on_its_heap_and_no_other();
+  a_stop_loses_its_heap_even_if_the_call_only_reads();
   puts("The C tests passed.");
 }
