@@ -257,22 +257,26 @@ test "a chain takes over where a vehicle is cut off, and not where it was going"
 }
 
 // A town of three districts with posts, and a hospital in district 3 that's two hours from them.
-// Each of `changes` is the time from one district to another, in that direction only.
-fn hospital_town(fleet: [Status], changes: [(DistrictId, DistrictId, Seconds)] = []) -> Mover {
-  var travel: List<Seconds> = [
+fn hospital_town(fleet: [Status]) -> Mover {
+  travel: List<Seconds> = [
     60, 400, 800, 7200,
     400, 60, 400, 7200,
     800, 400, 60, 7200,
     7200, 7200, 7200, 60,
   ]
 
-  for (from, to, time) in changes { travel[from * 4 + to] = time }
   settings = Settings { ..usual, response_time: 300, max_drive: 600 }
   Mover.new([11, 1000, 50, 0], travel, [0, 1, 2], fleet, settings, 0)
 }
 
-// From the hospital, post 1 is just too far, and post 2 is near enough to be sent to.
-const short_cut: List<(DistrictId, DistrictId, Seconds)> = [(3, 1, 601), (3, 2, 400)]
+// The hospital town, except that from the hospital, post 1 is just too far, and post 2 is near
+// enough to be sent to.
+fn short_cut_town(fleet: [Status]) -> Mover {
+  var mover = hospital_town(fleet)
+  mover.set_travel_time(3, 1, 601)
+  mover.set_travel_time(3, 2, 400)
+  mover
+}
 
 test "a gap isn't left open for a vehicle that's far off" {
   var mover = hospital_town([driving(3, 1), :idle(0)])
@@ -288,10 +292,10 @@ test "a district isn't abandoned to a vehicle that's far off" {
 }
 
 test "far off means more than max_drive, by the latest times and settings" {
-  fleet = [driving(3, 1), :idle(0)]
-  var mover = hospital_town(fleet, [(3, 1, 600)])
+  var mover = hospital_town([driving(3, 1), :idle(0)])
+  mover.set_travel_time(3, 1, 600)
   expect mover.propose() is none
-  mover.set_travel(hospital_town(fleet, [(3, 1, 601)]).town.travel)
+  mover.set_travel_time(3, 1, 601)
   expect mover.propose() == single(1, 1, 989)
   mover.set_settings(Settings { ..mover.settings, max_drive: 601 })
   expect mover.propose() is none
@@ -307,16 +311,16 @@ test "a vehicle that the library sent can become far off, until it's reported ne
 }
 
 test "diverting a far-off vehicle loses its destination, unless another covers that" {
-  var mover = hospital_town([driving(3, 1)], short_cut)
+  var mover = short_cut_town([driving(3, 1)])
   expect mover.propose() is none
   expect mover.accept(single(0, 2, 50)) fails :too_little_gain
   expect mover.accept(single(0, 1, 1000)) fails :not_a_move
-  expect hospital_town([driving(3, 1), :idle(1)], short_cut).propose() == single(0, 2, 50)
+  expect short_cut_town([driving(3, 1), :idle(1)]).propose() == single(0, 2, 50)
 }
 
-test "neither a returning crew nor another far-off vehicle excuses that loss" {
+test "no returning crew or other far-off vehicle excuses the loss from diverting one" {
   other = each(call_until(60, 1), meal(1, true, 60), driving(3, 1))
-  expect hospital_town([driving(3, 1), other], short_cut).propose() is none
+  expect short_cut_town([driving(3, 1), other]).propose() is none
 }
 
 test "what a diverted far-off vehicle will reach from its new post is gained, and not lost" {
@@ -324,24 +328,26 @@ test "what a diverted far-off vehicle will reach from its new post is gained, an
 }
 
 test "a far-off vehicle can't lead a chain" {
-  var mover = hospital_town([driving(3, 1), :idle(0)], short_cut)
+  var mover = short_cut_town([driving(3, 1), :idle(0)])
   expect mover.accept(chain((0, 2), (1, 1), 39)) fails :not_a_move
   expect mover.accept_all() == [single(1, 1, 989), single(0, 2, 50)]
 }
 
-test "such a chain is not a move, whatever else is in its way" {
-  var mover = hospital_town([driving(3, 1), each(Status.idle(0), :on_call(none))], short_cut)
+test "a chain that a far-off vehicle leads is not a move, whatever else is in its way" {
+  var mover = short_cut_town([driving(3, 1), each(Status.idle(0), :on_call(none))])
   expect mover.accept(chain((0, each(0, 2)), (1, 1), 39)) fails :not_a_move
 }
 
 test "a far-off vehicle can be a chain's backfill" {
-  mover = hospital_town([driving(3, 0), :idle(1)], [(3, 1, 400)])
+  var mover = hospital_town([driving(3, 0), :idle(1)])
+  mover.set_travel_time(3, 1, 400)
   expect mover.propose() == chain((1, 2), (0, 1), 39)
 }
 
 test "where it is, a far-off vehicle counts only in the uncovered list" {
   far_off = hospital_town([driving(1, 3)])
-  cut_off = hospital_town([driving(1, 3)], [(1, 3, no_route)])
+  var cut_off = copy far_off
+  cut_off.set_travel_time(1, 3, no_route)
   expect far_off.propose() == single(0, 1, 1000)
   expect cut_off.propose() is none
   expect far_off.uncovered() == [0, 2, 3] and cut_off.uncovered() == [0, 2, 3]
@@ -523,15 +529,15 @@ fn square(settings: Settings = limited) -> Mover {
   Mover.new([0, 50, 0, 0], travel, [0, 1, 2, 3], [:idle(0), :off_duty], settings, 0)
 }
 
-// The square, once vehicle 0 has been moved to post 1 and has arrived.
-fn opening(settings: Settings = limited) -> Mover {
-  var mover = square(settings)
-  expect mover.accept_all() == [single(0, 1, 50)]
+// The square, once vehicle 0 has been sent to post 1 and has arrived.
+fn just_arrived(settings: Settings = limited) -> Mover {
+  var mover = just_sent(settings)
   mover.report(0, :idle(1))
   mover
 }
 
-fn Mover.set_time(edit self, from: DistrictId, to: DistrictId, time: Seconds) {
+// Changes the time from one district to another, in that direction only.
+fn Mover.set_travel_time(edit self, from: DistrictId, to: DistrictId, time: Seconds) {
   var travel = copy @town.travel
   travel[from * @town.size() + to] = time
   @set_travel(travel)
@@ -551,7 +557,7 @@ test "a move counts for each of its crews, whatever the settings" {
 }
 
 test "only going off duty clears a move count, and no report adds to one" {
-  var mover = opening()
+  var mover = just_arrived()
   for status in [driving(1, 2), :on_call(none), meal(2, true), meal(2, false), :idle(2)] {
     mover.report(0, status)
     expect mover.move_count(0) == 1
@@ -562,7 +568,7 @@ test "only going off duty clears a move count, and no report adds to one" {
 }
 
 test "a crew that's out of moves stays put until its next shift, or a higher allowance" {
-  var mover = opening(Settings { ..limited, max_moves: 1 })
+  var mover = just_arrived(Settings { ..limited, max_moves: 1 })
   mover.advance_to(901)
   mover.set_demand([0, 50, 1000, 0])
   mover.expect_held_back(single(0, 2, 950), :out_of_moves(0))
@@ -577,13 +583,13 @@ test "a crew that's out of moves stays put until its next shift, or a higher all
 }
 
 test "a crew that's out of moves still covers its districts" {
-  var mover = opening(Settings { ..limited, max_moves: 1 })
+  var mover = just_arrived(Settings { ..limited, max_moves: 1 })
   mover.report(1, :idle(3))
   expect mover.uncovered() == [0, 2] and mover.propose() is none
 }
 
 test "a move leaves its crew settling for the time that was set, last second included" {
-  var mover = opening()
+  var mover = just_arrived()
   expect mover.move_count(0) == 1 and mover.settling_until(each(-1, 1, 2)) is none
   mover.set_settings(Settings { ..limited, settle_time: each(u32(0), 60, 9000) })
   mover.advance_to(900)
@@ -594,7 +600,7 @@ test "a move leaves its crew settling for the time that was set, last second inc
 
 test "a further move restarts settling with the latest setting, even a lower one" {
   (settle_time, until) = each<(Seconds, Int?)>((900, 1400), (60, 560), (0, none))
-  var mover = opening()
+  var mover = just_arrived()
   mover.set_settings(Settings { ..limited, settle_time })
   mover.advance_to(500)
   mover.set_demand([0, 50, 200, 0])
@@ -603,7 +609,7 @@ test "a further move restarts settling with the latest setting, even a lower one
 }
 
 test "of reports, only a call or going off duty ends settling, and none starts it" {
-  var mover = opening()
+  var mover = just_arrived()
   for status in [driving(1, 2), meal(2, true), meal(2, false), :idle(2)] {
     mover.report(0, status)
     expect mover.settling_until(0) == 900
@@ -623,7 +629,7 @@ test "settling that outlasts the clock's range doesn't wrap around" {
 }
 
 test "a crew isn't sent back to any post that it has left in this spell of settling" {
-  var mover = opening()
+  var mover = just_arrived()
   mover.advance_to(500)
   mover.set_demand([0, 50, 200, 0])
   expect mover.accept_all() == [single(0, 2, 150)]
@@ -634,9 +640,9 @@ test "a crew isn't sent back to any post that it has left in this spell of settl
   expect mover.propose() == single(0, 0, 800)
 }
 
-test "a new spell forgets the posts of the last one" {
+test "a new spell of settling forgets the posts of the last one" {
   (now, proposal) = each<(Seconds, Move?)>((900, none), (901, single(0, 0, 800)))
-  var mover = opening()
+  var mover = just_arrived()
   mover.advance_to(now)
   mover.set_demand([0, 50, 200, 0])
   expect mover.accept_all() == [single(0, 2, 150)]
@@ -645,7 +651,7 @@ test "a new spell forgets the posts of the last one" {
 }
 
 test "a crew can be sent back after a call, but not after a break" {
-  var mover = opening()
+  var mover = just_arrived()
   mover.set_demand([90, 50, 0, 0])
   mover.report(0, meal(1, true))
   mover.report(0, :idle(1))
@@ -658,7 +664,7 @@ test "a crew can be sent back after a call, but not after a break" {
 
 test "a move takes a driving vehicle from its destination, even one that's far off or cut off" {
   var mover = square()
-  mover.set_time(0, 3, each(u32(400), 601, no_route))
+  mover.set_travel_time(0, 3, each(u32(400), 601, no_route))
   mover.report(0, driving(0, 3))
   expect mover.accept_all() == [single(0, 1, 50)]
   mover.report(0, :idle(1))
@@ -668,14 +674,14 @@ test "a move takes a driving vehicle from its destination, even one that's far o
 }
 
 test "a chain closes a gap that its second vehicle can't be sent back to" {
-  var mover = opening()
+  var mover = just_arrived()
   mover.report(1, :idle(2))
   mover.set_demand([400, 50, 500, 0])
   expect mover.accept_all() == [chain((1, 0), (0, 2), 350)]
 }
 
 test "a settled crew goes before a settling one, and that before one at a meal" {
-  var mover = opening()
+  var mover = just_arrived()
   mover.report(1, :idle(3))
   mover.set_demand([0, 50, 300, 270])
   expect mover.propose() == single(1, 2, 30)
@@ -687,7 +693,7 @@ test "a settled crew goes before a settling one, and that before one at a meal" 
 }
 
 test "a settling crew is moved only for a gain that passes the urgent threshold" {
-  var mover = opening()
+  var mover = just_arrived()
   mover.set_demand([0, 50, 150, 0])
   mover.expect_held_back(single(0, 2, 100), :not_urgent(0))
   expect mover.accept(single(0, 2, 9999)) fails :not_urgent(0)
@@ -703,7 +709,7 @@ test "a settling crew is moved only for a gain that passes the urgent threshold"
   expect mover.propose() == single(0, 2, 100)
 }
 
-test "so is a tired crew" {
+test "a tired crew is moved only for a gain that passes the urgent threshold" {
   (free_at, proposal) = each<(Seconds, Move?)>((3600, single(0, 1, 100)), (3601, none))
   var mover = square()
   mover.set_demand([0, 100, 0, 0])
@@ -714,7 +720,7 @@ test "so is a tired crew" {
   expect mover.propose() == single(0, 1, 100)
 }
 
-test "and so is a crew at a meal" {
+test "a crew at a meal is moved only for a gain that passes the urgent threshold" {
   var mover = square()
   mover.report(0, meal(0, false))
   mover.expect_held_back(single(0, 1, 50), :not_urgent(0))
@@ -723,7 +729,7 @@ test "and so is a crew at a meal" {
 }
 
 test "an urgent gain still has to pass the ordinary threshold" {
-  var mover = opening()
+  var mover = just_arrived()
   mover.set_settings(Settings { ..limited, threshold: 150 })
   mover.set_demand([0, 50, 200, 0])
   expect mover.propose() is none
@@ -732,7 +738,7 @@ test "an urgent gain still has to pass the ordinary threshold" {
 
 test "the limits come after the other obstacles, in their order, and the lead's first" {
   // Vehicle 1 is at a meal at post 0, which vehicle 0 has just left.
-  var mover = opening()
+  var mover = just_arrived()
   mover.report(1, meal(0, false))
   mover.set_demand([0, 50, 90, 0])
   expect mover.accept(chain((0, 2), (1, 1), 90)) fails :not_urgent(0)
@@ -745,7 +751,7 @@ test "the limits come after the other obstacles, in their order, and the lead's 
 }
 
 test "the dispatcher can insist on a move that's beyond a crew's allowance" {
-  var mover = opening(Settings { ..limited, max_moves: 1 })
+  var mover = just_arrived(Settings { ..limited, max_moves: 1 })
   mover.advance_to(901)
   mover.set_demand([0, 50, 1000, 0])
   mover.insist(single(0, 2, 950))
@@ -759,7 +765,7 @@ test "the dispatcher can insist on a move that's beyond a crew's allowance" {
 }
 
 test "a crew that the dispatcher sends back isn't then sent forth again" {
-  var mover = opening()
+  var mover = just_arrived()
   mover.set_demand([1000, 50, 0, 0])
   mover.insist(single(0, 0, 950))
   mover.set_demand([0, 1000, 0, 0])
@@ -767,18 +773,13 @@ test "a crew that the dispatcher sends back isn't then sent forth again" {
 }
 
 test "insisting on a chain counts for both crews, and leaves both settling" {
-  var mover = opening()
-  mover.set_time(1, 3, 800)
-  mover.report(1, :idle(2))
-  mover.set_demand([0, 50, 500, 130])
-  mover.expect_held_back(chain((1, 3), (0, 2), 80), :not_urgent(0))
-  mover.insist(chain((1, 3), (0, 2), 80))
-  expect mover.move_count(0) == 2 and mover.move_count(1) == 1
-  expect mover.settling_until(0) == 900 and mover.settling_until(1) == 900
+  mover = chain_insisted_on()
+  mover.expect_crew(0, driving(1, 2), moves: 2, until: 960)
+  mover.expect_crew(1, driving(2, 3), moves: 1, until: 960)
 }
 
 test "insisting doesn't get past a refusal or the threshold" {
-  var mover = opening()
+  var mover = just_arrived()
   mover.set_demand([0, 50, 150, 0])
   mover.refuse(:post(2))
   expect mover.propose() is none and mover.held_back() is none
@@ -789,7 +790,7 @@ test "insisting doesn't get past a refusal or the threshold" {
 }
 
 test "a crew that isn't available can't be moved even by insisting" {
-  var mover = opening()
+  var mover = just_arrived()
   mover.set_demand([0, 50, 150, 0])
   mover.report(0, each(meal(1, true), :on_call(none)))
   expect mover.held_back() is none
@@ -798,13 +799,13 @@ test "a crew that isn't available can't be moved even by insisting" {
 }
 
 test "nothing is held back while there's a proposal, even one that gains less" {
-  var mover = opening()
+  var mover = just_arrived()
   mover.set_demand([1000, 50, 200, 0])
   expect mover.propose() == single(0, 2, 150) and mover.held_back() is none
 }
 
 test "the move that's held back spares a crew at a meal, as a proposal would" {
-  var mover = opening()
+  var mover = just_arrived()
   mover.report(1, meal(3, false))
   mover.set_demand([0, 50, 90, 0])
   mover.expect_held_back(single(0, 2, 40), :not_urgent(0))
@@ -841,11 +842,8 @@ test "a move can be taken back once, and is then proposed again" {
   expect mover.accept_all() == [single(0, 1, 50)]
 }
 
-test "a crew goes back to its meal, and keeps the workload of its drive" {
-  var mover = square()
-  mover.set_demand([0, 150, 0, 0])
-  mover.report(0, meal(0, false, 1800))
-  mover.accept(single(0, 1, 150))
+test "taking back returns a crew to its meal, with the workload of its drive" {
+  var mover = sent_from_meal()
   mover.advance_to(30)
   mover.take_back()
   mover.expect_crew(0, meal(0, false, 1800), moves: 0, until: none)
@@ -863,7 +861,7 @@ test "a diverted crew goes back to its drive, and the move before can't be taken
 }
 
 test "a move that's taken back doesn't count toward sent_back, but an earlier one does" {
-  var mover = opening()
+  var mover = just_arrived()
   mover.advance_to(500)
   mover.set_demand([0, 50, 200, 0])
   mover.accept(single(0, 2, 150))
@@ -875,8 +873,8 @@ test "a move that's taken back doesn't count toward sent_back, but an earlier on
   expect mover.propose() == single(0, 1, 500)
 }
 
-test "an earlier spell gets its old last second back, which may have passed" {
-  var mover = opening()
+test "taking back gives an earlier spell its old last second, which may have passed" {
+  var mover = just_arrived()
   mover.advance_to(890)
   mover.set_demand([0, 50, 200, 0])
   mover.accept(single(0, 2, 150))
@@ -887,12 +885,14 @@ test "an earlier spell gets its old last second back, which may have passed" {
   expect mover.workload(0) == 11
 }
 
-// The opening, and then at 60 a chain of vehicle 1 from post 2 to 3, and vehicle 0 from 1 to 2.
+// The square, where vehicle 0 has arrived at post 1. At 60 the dispatcher has insisted on a chain
+// of vehicle 1 from post 2 to 3, and vehicle 0 from 1 to 2.
 fn chain_insisted_on() -> Mover {
-  var mover = opening()
-  mover.set_time(1, 3, 800)
+  var mover = just_arrived()
+  mover.set_travel_time(1, 3, 800)
   mover.report(1, :idle(2))
   mover.set_demand([0, 50, 500, 130])
+  mover.expect_held_back(chain((1, 3), (0, 2), 80), :not_urgent(0))
   mover.advance_to(60)
   mover.insist(chain((1, 3), (0, 2), 80))
   mover
@@ -923,7 +923,7 @@ test "no refusal, limit or closed road stops a crew going back to its drive" {
   mover.accept(single(0, 2, 150))
   mover.refuse(each(Refusal.vehicle(0), :post(1), :leg(Leg { vehicle: 0, post: 1 })))
   mover.set_settings(Settings { ..limited, max_moves: 1, settle_time: 0 })
-  mover.set_time(0, 1, each(u32(601), no_route))
+  mover.set_travel_time(0, 1, each(u32(601), no_route))
   mover.take_back()
   mover.expect_crew(0, driving(0, 1), moves: 1, until: 900)
 }
@@ -962,6 +962,7 @@ test "taking back leaves a vehicle in the district where it was last reported" {
   )
 
   var mover = street([0, 0, 0, 0, 50], [0, 4], [before])
+  mover.set_settings(each(usual, Settings { ..usual, settle_time: 900, max_moves: 3 }))
   expect mover.accept_all() == [single(0, 4, 50)]
   mover.report(0, driving(3, 4))
   mover.take_back()
@@ -969,7 +970,7 @@ test "taking back leaves a vehicle in the district where it was last reported" {
   expect mover.uncovered() == [0, 1]
 }
 
-test "another drive, a wait or a meal makes it too late, whatever the crew was doing before" {
+test "another drive, a wait or a meal makes it too late to take back, whatever came before" {
   before = each(Status.idle(1), driving(1, 0), meal(1, false, 77))
   var mover = street([0, 0, 0, 0, 50], [0, 4], [before])
   expect mover.accept_all() == [single(0, 4, 50)]
@@ -1038,14 +1039,14 @@ test "any report but of the move's own drive ends the chance to take it back for
 // The square, just after a chain of vehicle 1 from post 1 to 2, and vehicle 0 from 0 to 1.
 fn chain_just_sent() -> Mover {
   var mover = square()
-  mover.set_time(0, 2, 800)
+  mover.set_travel_time(0, 2, 800)
   mover.set_demand([0, 1000, 50, 0])
   mover.report(1, :idle(1))
   expect mover.accept_all() == [chain((1, 2), (0, 1), 50)]
   mover
 }
 
-test "it's too late for a whole chain once either crew arrives, and other reasons come first" {
+test "a chain can't be taken back once either crew arrives, and other reasons come first" {
   var mover = chain_just_sent()
   mover.report(0, :idle(1))
   mover.expect_no_take_back(:too_late(0))
@@ -1070,7 +1071,7 @@ test "a crew that was waiting drives back there, and that drive isn't a move" {
   expect mover.uncovered() == [0, 1, 3] and mover.propose() == single(0, 1, 50)
 }
 
-test "it drives back even from the new post's district, and is idle only if it hasn't left" {
+test "a crew drives back even from the new post's district, and is idle only if it hasn't left" {
   (district, status) = each((1, driving(1, 0)), (0, Status.idle(0)))
   var mover = just_sent()
   mover.advance_to(100)
@@ -1079,12 +1080,12 @@ test "it drives back even from the new post's district, and is idle only if it h
   mover.expect_crew(0, status, moves: 0, until: none)
 }
 
-test "no long drive, closed road, missing post or refusal stops it driving back" {
+test "no long drive, closed road, missing post or refusal stops a crew driving back" {
   hurdle = each("long drive", "closed road", "no post", "refusal")
   posts: List<DistrictId> = if hurdle == "no post" { [1, 2, 3] } else { [0, 1, 2, 3] }
   var mover = Mover.new([0, 50, 0, 0], square().town.travel, posts, [:idle(0)], limited, 0)
-  if hurdle == "long drive" { mover.set_time(2, 0, 601) }
-  if hurdle == "closed road" { mover.set_time(2, 0, no_route) }
+  if hurdle == "long drive" { mover.set_travel_time(2, 0, 601) }
+  if hurdle == "closed road" { mover.set_travel_time(2, 0, no_route) }
   expect mover.accept_all() == [single(0, 1, 50)]
   mover.advance_to(100)
   mover.report(0, driving(2, 1))
@@ -1093,14 +1094,7 @@ test "no long drive, closed road, missing post or refusal stops it driving back"
   mover.expect_crew(0, driving(2, 0), moves: 0, until: none)
 }
 
-test "a meal resumes where the crew is now" {
-  var mover = sent_from_meal()
-  mover.report(0, driving(2, 1))
-  mover.take_back()
-  mover.expect_crew(0, meal(2, false, 1800), moves: 0, until: none)
-}
-
-test "and so does an earlier drive" {
+test "a drive that was merely reported resumes from where the crew is now" {
   var mover = square()
   mover.report(0, driving(3, 0))
   expect mover.accept_all() == [single(0, 1, 50)]
