@@ -137,6 +137,19 @@ test "a chain closes a gap that its second vehicle can't be sent back to" {
   expect mover.accept_all() == [chain((1, 0), (0, 2), 350)]
 }
 
+test "if a chain's backfill is called away, the lead drives on, and can't yet be sent back" {
+  var mover = chain_just_sent()
+  mover.advance_to(10)
+  mover.report(0, :on_call(none))
+  mover.expect_no_take_back(:unavailable(0))
+  expect mover.status(1) == driving(1, 2)
+  mover.expect_held_back(single(1, 1, 950), :sent_back(1))
+  mover.advance_to(900)
+  mover.expect_held_back(single(1, 1, 950), :sent_back(1))
+  mover.advance_to(901)
+  expect mover.propose() == single(1, 1, 950)
+}
+
 // ---- not_urgent ----
 
 test "a settling crew is moved only for a gain that passes the urgent threshold" {

@@ -41,6 +41,20 @@ test "a vehicle on its way can be diverted, from where it is now" {
   expect street([0, 0, 0, 0, 0, 0, 50], [0, 6], [driving(2, 0)]).propose() == single(0, 6, 50)
 }
 
+test "diverting a vehicle to the post of the district that it's in is a move like any other" {
+  var mover = square_with([0, 50, 0, 0], [driving(1, 3)])
+  expect mover.accept_all() == [single(0, 1, 50)]
+  mover.expect_crew(0, driving(1, 1), moves: 1, until: 900)
+  mover.take_back()
+  mover.expect_crew(0, driving(1, 3), moves: 0, until: none)
+}
+
+test "even the drive across a vehicle's own district can be too long" {
+  settings = Settings { ..limited, max_drive: 59 }
+  mover = square_with([0, 50, 0, 0], [driving(1, 3)], settings: settings)
+  expect mover.propose() is none and mover.held_back() is none
+}
+
 // ---- Chains ----
 
 test "two vehicles go a short way each when one would have too far to go" {
@@ -86,6 +100,27 @@ test "a tired crew goes if nobody else can" {
   expect mover.propose() == single(0, 3, 50)
 }
 
+test "a rested crew's small move can shut out a tired crew's urgent one, and none is held back" {
+  var mover = square_with([1000, 11, 900, 0], [:idle(0), :on_call(none)])
+  mover.set_travel([
+    60, 400, 800, 800,
+    800, 60, 800, 800,
+    800, 800, 60, 800,
+    200, 800, 400, 60,
+  ])
+
+  var rested = copy mover
+  rested.advance_to(3600)
+  rested.report(1, :idle(3))
+  expect rested.propose() == single(1, 2, 900)
+
+  mover.advance_to(3601)
+  mover.report(1, :idle(3))
+  expect mover.accept_all() == [single(0, 1, 11)]
+  expect mover.held_back() is none
+  expect mover.insist(single(1, 2, 900)) fails :too_little_gain
+}
+
 test "an unprotected meal is interrupted only if nobody else can go" {
   var mover = street([0, 0, 0, 0, 50], [4], [:idle(0), meal(2, false)])
   expect mover.propose() == single(0, 4, 50)
@@ -97,6 +132,22 @@ test "of two crews at one post, the fresher goes" {
   var mover = street([0, 0, 0, 50], [3], [:idle(0), :idle(0)])
   mover.work(0, 1)
   expect mover.propose() == single(1, 3, 50)
+}
+
+test "a tie goes to the lowest vehicle and post, unless another drive is a second shorter" {
+  var mover = square_with([0, 0, 50, 50], [:idle(0), :idle(0)], posts: [3, 2, 3, 0])
+  expect mover.propose() == single(0, 2, 50)
+  mover.set_travel_time(0, 3, 399)
+  expect mover.propose() == single(0, 3, 50)
+}
+
+test "a tie between chains goes to the lowest backfill, unless another's drive is a second shorter" {
+  var mover = square_with([0, 1000, 50, 0], [:idle(3), :idle(0), :idle(1)])
+  mover.set_travel_time(0, 2, 800)
+  mover.set_travel_time(3, 2, 800)
+  expect mover.propose() == chain((2, 2), (0, 1), 50)
+  mover.set_travel_time(0, 1, 399)
+  expect mover.propose() == chain((2, 2), (1, 1), 50)
 }
 
 test "a settled crew goes before a settling one, and that before one at a meal" {
@@ -143,6 +194,22 @@ test "a chain's legs have to join up" {
   expect mover.accept(chain((1, 6), each((1, 0), (1, 3)), 49)) fails :not_a_move
   mover.report(1, :idle(4))
   expect mover.accept(chain((1, 6), (0, 3), 49)) fails :not_a_move
+}
+
+test "a refusal is a leg's last obstacle, but comes before legs that don't join up" {
+  var mover = square_needing_chain()
+  mover.refuse(:vehicle(0))
+  expect mover.accept(single(0, 2, 50)) fails :too_far(0)
+  expect mover.accept(single(0, 0, 50)) fails :not_a_move
+  expect mover.accept(chain((1, 2), (0, 3), 50)) fails :refused(Leg { vehicle: 0, post: 3 })
+}
+
+test "the lead's obstacle comes before the backfill's" {
+  var mover = square_needing_chain()
+  mover.refuse(:vehicle(0))
+  mover.report(1, :on_call(none))
+  expect mover.accept(chain((0, 2), (1, 0), 50)) fails :too_far(0)
+  expect mover.accept(chain((1, 2), (0, 1), 50)) fails :unavailable(1)
 }
 
 // ---- Accepting ----

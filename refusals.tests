@@ -44,6 +44,18 @@ test "a refusal holds for its whole time, even across a call, and then lapses" {
   expect mover.propose() == single(0, 3, 50)
 }
 
+test "a refusal of a vehicle outlasts a change of crew" {
+  var mover = square_with([0, 50, 0, 0], [:idle(0)])
+  mover.refuse(:vehicle(0))
+  mover.report(0, :off_duty)
+  mover.report(0, :idle(0))
+  mover.advance_to(900)
+  expect mover.propose() is none and mover.held_back() is none
+  expect mover.insist(single(0, 1, 50)) fails :refused(Leg { vehicle: 0, post: 1 })
+  mover.advance_to(901)
+  expect mover.propose() == single(0, 1, 50)
+}
+
 test "refusing again starts the time again" {
   var mover = street([0, 0, 0, 50], [3], [:idle(0)])
   mover.refuse(:post(3))

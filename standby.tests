@@ -51,15 +51,34 @@ const limited = Settings {
   ..usual,
   response_time: 300,
   max_drive: 600,
+  refusal_time: 900,
   settle_time: 900,
   urgent_threshold: 100,
   max_moves: 3,
 }
 
-// Four districts with posts, 400 seconds apart. Vehicle 0 is idle at 0, and vehicle 1 is off duty.
-fn square(settings: Settings = limited) -> Mover {
+// Four districts, each 400 seconds from the others.
+fn square_with(
+  demand: [Demand],
+  fleet: [Status],
+  posts: [DistrictId] = [0, 1, 2, 3],
+  settings: Settings = limited,
+) -> Mover {
   travel = List.filled_by(16, at => u32(if at / 4 == at % 4 { 60 } else { 400 }))
-  Mover.new([0, 50, 0, 0], travel, [0, 1, 2, 3], [:idle(0), :off_duty], settings, 0)
+  Mover.new(demand, travel, posts, fleet, settings, 0)
+}
+
+// The square with a gap at post 1. Vehicle 0 is idle at 0, and vehicle 1 is off duty.
+fn square(settings: Settings = limited) -> Mover {
+  square_with([0, 50, 0, 0], [:idle(0), :off_duty], settings: settings)
+}
+
+// The square with a gap at post 2. Vehicle 1 is needed at post 1, and vehicle 0 is spare at post 0,
+// but has too far to go.
+fn square_needing_chain() -> Mover {
+  var mover = square_with([0, 1000, 50, 0], [:idle(0), :idle(1)])
+  mover.set_travel_time(0, 2, 800)
+  mover
 }
 
 // ---- The square, after a move ----
@@ -90,10 +109,7 @@ fn sent_from_meal() -> Mover {
 
 // The square, just after a chain of vehicle 1 from post 1 to 2, and vehicle 0 from 0 to 1.
 fn chain_just_sent() -> Mover {
-  var mover = square()
-  mover.set_travel_time(0, 2, 800)
-  mover.set_demand([0, 1000, 50, 0])
-  mover.report(1, :idle(1))
+  var mover = square_needing_chain()
   expect mover.accept_all() == [chain((1, 2), (0, 1), 50)]
   mover
 }
@@ -158,7 +174,7 @@ fn Mover.expect_no_take_back(edit self, reason: CannotTakeBack) {
   expect self == before
 }
 
-// ---- Reports and the clock ----
+// ---- Input and the clock ----
 
 test "a status that names a district off the map is refused" {
   bad = each(-1, 2)
@@ -176,6 +192,21 @@ test "a vehicle that isn't in the fleet is refused" {
   var mover = street([1, 1], [], [:idle(0)])
   expect mover.report(bad, :off_duty) fails :unknown_vehicle(bad)
   expect mover.status(bad) is none
+}
+
+test "a bad vehicle is named before a bad place, and a drive's district before its destination" {
+  var mover = square_with([0, 50, 0, 0], [:idle(0)])
+  expect mover.report(5, :idle(7)) fails :unknown_vehicle(5)
+  expect mover.refuse(:leg(Leg { vehicle: 5, post: 7 })) fails :unknown_vehicle(5)
+  expect mover.report(0, driving(8, 7)) fails :unknown_district(8)
+}
+
+test "a new exercise's travel times are checked first, then its posts, and then its fleet" {
+  demand: List<Demand> = [0, 50, 0, 0]
+  travel = square().town.travel
+  expect Mover.new(demand, travel[..15], [9, 8], [:idle(7)], limited, 0) fails :wrong_travel_count
+  expect Mover.new(demand, travel, [9, 8], [:idle(7)], limited, 0) fails :unknown_district(9)
+  expect Mover.new(demand, travel, [0], [:idle(7)], limited, 0) fails :unknown_district(7)
 }
 
 test "the clock can't go back, and works to the end of its range" {

@@ -52,6 +52,20 @@ test "taking back returns a crew to its meal, with the workload of its drive" {
   expect mover.workload(0) == 30
 }
 
+test "taking back resumes a meal whose end has passed, and that meal pays back the workload" {
+  var mover = square_with([0, 150, 0, 0], [:on_call(none)])
+  mover.advance_to(1000)
+  mover.report(0, meal(0, false, 1100))
+  expect mover.accept_all() == [single(0, 1, 150)]
+  mover.advance_to(1200)
+  mover.report(0, driving(2, 1))
+  mover.take_back()
+  mover.expect_crew(0, meal(2, false, 1100), moves: 0, until: none)
+  expect mover.workload(0) == 1200
+  mover.advance_to(1500)
+  expect mover.status(0) == meal(2, false, 1100) and mover.workload(0) == 900
+}
+
 test "taking back leaves a vehicle in the district where it was last reported" {
   (before, after) = each(
     (Status.idle(1), driving(3, 1)),
@@ -118,7 +132,7 @@ test "no refusal, limit or closed road stops a crew going back to its drive" {
 test "no long drive, closed road, missing post or refusal stops a crew driving back" {
   hurdle = each("long drive", "closed road", "no post", "refusal")
   posts: List<DistrictId> = if hurdle == "no post" { [1, 2, 3] } else { [0, 1, 2, 3] }
-  var mover = Mover.new([0, 50, 0, 0], square().town.travel, posts, [:idle(0)], limited, 0)
+  var mover = square_with([0, 50, 0, 0], [:idle(0)], posts)
   if hurdle == "long drive" { mover.set_travel_time(2, 0, 601) }
   if hurdle == "closed road" { mover.set_travel_time(2, 0, no_route) }
   expect mover.accept_all() == [single(0, 1, 50)]
