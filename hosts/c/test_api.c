@@ -12,6 +12,9 @@ static void expect(bool is_true, const char *condition, int line) {
   exit(1);
 }
 
+// A mover's contents are private, but the simulator sets aside the room for it.
+_Static_assert(sizeof(standby_Mover) == 288, "a mover's size is part of the C interface");
+
 enum { DISTRICTS = 7, OK = standby_NothingOrBadInput_ok };
 
 static const standby_Settings settings = {.response_time = 100, .threshold = 10, .max_drive = 200};
