@@ -4,20 +4,20 @@ part of standby
 
 // Lists, in order, the districts that no available vehicle can reach in time from where it is now.
 export fn Mover.uncovered(self) -> List<DistrictId> {
-  claim result == @all_districts().filter(district => not @is_covered_now(district))
+  claim result == @districts_spec().filter(district => not @is_covered_now_spec(district))
 
-  @districts().filter(district => not @is_answered(district))
+  @districts().filter(district => not @is_covered_now(district))
 }
 
-fn Mover.is_answered(self, district: DistrictId) -> Bool {
+fn Mover.is_covered_now(self, district: DistrictId) -> Bool {
   proved require @town.has(district)
-  claim result == @is_covered_now(district)
+  claim result == @is_covered_now_spec(district)
 
   @crews.any(crew => @reaches(crew.status.position(), district))
 }
 
 fn Mover.districts(self) -> List<DistrictId> {
-  claim result == @all_districts()
+  claim result == @districts_spec()
 
   List.filled_by(@town.size(), district => district)
 }
@@ -32,7 +32,7 @@ fn Mover.reaches(self, from: DistrictId?, district: DistrictId) -> Bool {
 // Whether a vehicle has a route to its destination, but more than `max_drive` still to go.
 fn Mover.is_far_off(self, status: Status) -> Bool {
   proved require status.unknown_district(@town) is none
-  claim result == @is_long_way_off(status)
+  claim result == @is_far_off_spec(status)
 
   status is :driving(drive)
     and @town.has_route(drive.district, drive.destination)
@@ -49,16 +49,18 @@ fn Mover.held_base(self, status: Status) -> DistrictId? {
 // Lists the districts that will still be out of reach once every vehicle that isn't far off is at
 // its base, and the crews that are about to be free are back.
 fn Mover.gaps(self) -> List<DistrictId> {
-  claim result == @all_gaps() and @is_on_map(result)
+  claim result == @gaps_spec() and @is_on_map(result)
 
-  @districts().filter(district => not @is_provided_for(district))
+  @districts().filter(district => @is_gap(district))
 }
 
-fn Mover.is_provided_for(self, district: DistrictId) -> Bool {
+fn Mover.is_gap(self, district: DistrictId) -> Bool {
   proved require @town.has(district)
-  claim result == not @is_gap(district)
+  claim result == @is_gap_spec(district)
 
-  @crews.any(crew => @reaches(@held_base(crew.status) else @free_soon_at(crew.status), district))
+  not @crews.any(
+    crew => @reaches(@held_base(crew.status) else @free_soon_at(crew.status), district)
+  )
 }
 
 // An overdue crew doesn't count, or one long call could keep a gap open for as long as it lasted.
@@ -73,9 +75,9 @@ fn Mover.free_soon_at(self, status: Status) -> DistrictId? {
 
 // Lists the districts that this vehicle reaches from its base, and that no other holds. They're at
 // stake even if it's far off, since it can't be diverted for free.
-fn Mover.held_only_by(self, vehicle: VehicleId) -> List<DistrictId> {
+fn Mover.dependents(self, vehicle: VehicleId) -> List<DistrictId> {
   proved require @has_vehicle(vehicle)
-  claim result == @dependents(vehicle) and @is_on_map(result)
+  claim result == @dependents_spec(vehicle) and @is_on_map(result)
 
   base = @crews[vehicle].status.base(@town)
   others = @bases_held_without(vehicle)

@@ -29,7 +29,7 @@ pub fn refusals_lapse(mover: Mover, refusal: Refusal, later: Seconds, leg: Leg) 
   told.refuse(refusal)
   told.advance_to(later)
   untold.advance_to(later)
-  told.allows(leg) == untold.allows(leg)
+  told.is_allowed_leg(leg) == untold.is_allowed_leg(leg)
 }
 
 spec fn goes_against(leg: Leg, refusal: Refusal) -> Bool {
@@ -70,7 +70,7 @@ pub fn long_calls_earn_a_rest(
 // move of the others is judged just as if that one were off duty.
 pub fn far_off_is_as_good_as_absent(mover: Mover, vehicle: VehicleId, move: Move) -> Bool {
   claim if mover.status(vehicle) is some(status)
-      and mover.is_long_way_off(status)
+      and mover.is_far_off_spec(status)
       and not move.shifts(vehicle) {
     succeeds and result
   }
@@ -232,7 +232,7 @@ pub fn taking_back_late_is_as_if_never_made(
   never_made.check_vehicle(leg.vehicle)
   made.move_count(leg.vehicle) == never_made.move_count(leg.vehicle)
     and made.settling_until(leg.vehicle) == never_made.settling_until(leg.vehicle)
-    and made.sends_back(leg) == never_made.sends_back(leg)
+    and made.is_sent_back(leg) == never_made.is_sent_back(leg)
 }
 
 // What the simulator says of one vehicle, and when.

@@ -19,7 +19,7 @@ export fn Mover.held_back(self) -> HeldBack? {
   claim if result is some(held) {
     @is_worthwhile(held.move)
       and held.move.gain == @gain_of(held.move)
-      and held.obstacle == @first_limit(held.move, held.move.gain)
+      and held.obstacle == @first_limit_spec(held.move, held.move.gain)
   }
 
   // Nothing is held back while there's a move to propose.
@@ -37,29 +37,31 @@ export fn Mover.held_back(self) -> HeldBack? {
   if @propose() is not none { return none }
 
   move = try @best_move(:waived)
-  obstacle = @limit_on(move) else panic("a move within the limits would have been proposed")
+  obstacle = @first_limit(move) else panic("a move within the limits would have been proposed")
   HeldBack { move, obstacle }
 }
 
-fn Mover.clears(self, move: Move, limits: Limits) -> Bool {
-  proved require @is_fair(move)
+// Whether a search may return this move, given that its `gain` is right.
+fn Mover.is_in_play(self, move: Move, limits: Limits) -> Bool {
+  proved require @is_allowed(move)
+  claim result == @is_in_play_spec(move, move.gain, limits)
 
-  limits is :waived or @limit_on(move) is none
+  limits is :waived or @first_limit(move) is none
 }
 
 // Returns the first limit that stops a move, given that its `gain` is right.
-fn Mover.limit_on(self, move: Move) -> Obstacle? {
-  proved require @is_fair(move)
-  claim result == @first_limit(move, move.gain)
+fn Mover.first_limit(self, move: Move) -> Obstacle? {
+  proved require @is_allowed(move)
+  claim result == @first_limit_spec(move, move.gain)
   claim (result is none) == @is_within_limits(move, move.gain)
 
-  legs = [move.lead, move.last_leg()]
+  legs = [move.lead, move.backfill else move.lead]
   if legs.first_where(leg => @is_out_of_moves(leg.vehicle)) is some(leg) {
     return :out_of_moves(leg.vehicle)
   }
 
-  if legs.first_where(leg => @sends_back(leg)) is some(leg) { return :sent_back(leg.vehicle) }
-  if legs.first_where(leg => @disturbs_lightly(leg.vehicle, move.gain)) is some(leg) {
+  if legs.first_where(leg => @is_sent_back(leg)) is some(leg) { return :sent_back(leg.vehicle) }
+  if legs.first_where(leg => @is_not_urgent(leg.vehicle, move.gain)) is some(leg) {
     return :not_urgent(leg.vehicle)
   }
 
@@ -68,20 +70,22 @@ fn Mover.limit_on(self, move: Move) -> Obstacle? {
 
 fn Mover.is_out_of_moves(self, vehicle: VehicleId) -> Bool {
   proved require @has_vehicle(vehicle)
+  claim result == @is_out_of_moves_spec(vehicle)
 
   @crews[vehicle].is_out_of_moves(@settings.max_moves)
 }
 
-fn Mover.sends_back(self, leg: Leg) -> Bool {
+fn Mover.is_sent_back(self, leg: Leg) -> Bool {
   proved require @has_vehicle(leg.vehicle)
-  claim result == @is_return_trip(leg)
+  claim result == @is_sent_back_spec(leg)
 
   @crews[leg.vehicle].has_just_left(leg.post, @now)
 }
 
 // Whether this gain is too small to disturb a crew that's settling, tired or at a meal.
-fn Mover.disturbs_lightly(self, vehicle: VehicleId, gain: Int) -> Bool {
+fn Mover.is_not_urgent(self, vehicle: VehicleId, gain: Int) -> Bool {
   proved require @has_vehicle(vehicle)
+  claim result == @is_not_urgent_spec(vehicle, gain)
 
   crew = @crews[vehicle]
   gain <= @settings.urgent_threshold

@@ -16,9 +16,13 @@ pub data Move {
   gain: Int,
 }
 
-// Returns the leg whose vehicle isn't replaced. A chain covers just what it would if that vehicle
-// drove all the way to the gap.
-fn Move.last_leg(self) -> Leg { @backfill else @lead }
+// Returns the vehicle that nobody replaces. A chain covers just what it would if that vehicle drove
+// all the way to the gap.
+fn Move.donor(self) -> VehicleId {
+  claim result == @donor_spec()
+
+  (@backfill else @lead).vehicle
+}
 
 // The fields are in order of importance, and less is better.
 data Rank {
@@ -30,7 +34,7 @@ data Rank {
   workload: Int = 0,
   lead: VehicleId,
   post: DistrictId,
-  last: VehicleId,
+  donor: VehicleId,
 }
 
 Rank is Ordered
@@ -63,21 +67,26 @@ export fn Mover.propose(self) -> Move? {
 
 fn Mover.best_move(self, limits: Limits) -> Move? {
   claim if result is some(move) {
-    @is_worthwhile(move) and move.gain == @gain_of(move) and @is_in_play(move, move.gain, limits)
+    @is_worthwhile(move)
+      and move.gain == @gain_of(move)
+      and @is_in_play_spec(move, move.gain, limits)
   }
 
   claim every other: Move {
-    if @is_worthwhile(other) and @is_in_play(other, @gain_of(other), limits) {
+    if @is_worthwhile(other) and @is_in_play_spec(other, @gain_of(other), limits) {
       @goes_before(result, other, @gain_of(other))
     }
   }
 
   gaps = @gaps()
-  held = List.filled_by(@crews.size, vehicle => @held_only_by(vehicle))
+  held = List.filled_by(@crews.size, vehicle => @dependents(vehicle))
 
   var best: Move? = none
   for post in @town.posts {
-    invariant if best is some(move) { @is_candidate(move) and @is_in_play(move, move.gain, limits) }
+    invariant if best is some(move) {
+      @is_candidate(move) and @is_in_play_spec(move, move.gain, limits)
+    }
+
     invariant every other: Move {
       _rest.has(other.lead.post) or @rules_out(best, other, limits)
     }
@@ -86,7 +95,7 @@ fn Mover.best_move(self, limits: Limits) -> Move? {
   }
 
   prove every other: Move {
-    if @is_fair(other) { @gain_of(other) == @quick_gain(other) }
+    if @is_allowed(other) { @gain_of(other) == @quick_gain(other) }
   } by {
     gain_splits(self, other)
   }
@@ -103,12 +112,15 @@ fn Mover.best_move_to(
   held: [List<DistrictId>],
   limits: Limits,
 ) -> Move? {
-  proved require @town.has(post), gaps == @all_gaps(), @is_on_map(gaps), held.size == @crews.size
+  proved require @town.has(post), gaps == @gaps_spec(), @is_on_map(gaps), held.size == @crews.size
   proved require every vehicle, districts in held {
-    districts == @dependents(vehicle) and @is_on_map(districts)
+    districts == @dependents_spec(vehicle) and @is_on_map(districts)
   }
 
-  claim if result is some(move) { @is_candidate(move) and @is_in_play(move, move.gain, limits) }
+  claim if result is some(move) {
+    @is_candidate(move) and @is_in_play_spec(move, move.gain, limits)
+  }
+
   claim every other: Move {
     if other.lead.post == post { @rules_out(result, other, limits) }
   }
@@ -116,12 +128,15 @@ fn Mover.best_move_to(
   closed = @demand_within_reach(post, gaps)
   if closed <= @settings.threshold { return none }
 
-  leads = @vehicles().filter(vehicle => @allows(Leg { vehicle, post }))
+  leads = @vehicles().filter(vehicle => @is_allowed_leg(Leg { vehicle, post }))
   var best: Move? = none
   for donor, districts in held {
-    invariant if best is some(move) { @is_candidate(move) and @is_in_play(move, move.gain, limits) }
+    invariant if best is some(move) {
+      @is_candidate(move) and @is_in_play_spec(move, move.gain, limits)
+    }
+
     invariant every other: Move {
-      if other.lead.post == post and other.donor() < donor { @rules_out(best, other, limits) }
+      if other.lead.post == post and other.donor_spec() < donor { @rules_out(best, other, limits) }
     }
 
     gain = closed - @demand_out_of_reach(post, districts)
@@ -145,28 +160,31 @@ fn Mover.best_route(
 ) -> Move? {
   proved require @has_vehicle(donor)
   proved require gain == @closed_by(post) - @opened_by(donor, post), gain > @settings.threshold
-  proved require every vehicle in leads { @allows(Leg { vehicle, post }) }
+  proved require every vehicle in leads { @is_allowed_leg(Leg { vehicle, post }) }
   proved require every vehicle in 0..@crews.size {
-    if @is_fair_leg(Leg { vehicle, post }) { leads.has(vehicle) }
+    if @is_allowed_leg_spec(Leg { vehicle, post }) { leads.has(vehicle) }
   }
 
-  claim if result is some(move) { @is_candidate(move) and @is_in_play(move, move.gain, limits) }
+  claim if result is some(move) {
+    @is_candidate(move) and @is_in_play_spec(move, move.gain, limits)
+  }
+
   claim every other: Move {
-    if other.lead.post == post and other.donor() == donor { @rules_out(result, other, limits) }
+    if other.lead.post == post and other.donor_spec() == donor { @rules_out(result, other, limits) }
   }
 
   // No route gets round these, so don't try every chain.
-  if limits is :kept and (@is_out_of_moves(donor) or @disturbs_lightly(donor, gain)) { return none }
+  if limits is :kept and (@is_out_of_moves(donor) or @is_not_urgent(donor, gain)) { return none }
 
   // A chain would only disturb another crew for the same gain.
   direct = Move { lead: Leg { vehicle: donor, post }, gain }
-  if @allows(direct.lead) and @clears(direct, limits) { return direct }
+  if @is_allowed_leg(direct.lead) and @is_in_play(direct, limits) { return direct }
 
   var best: Move? = none
   for at, vehicle in leads {
     invariant every other: Move {
       if other.lead.post == post
-          and other.donor() == donor
+          and other.donor_spec() == donor
           and leads[..at].has(other.lead.vehicle) {
         @rules_out(best, other, limits)
       }
@@ -174,10 +192,10 @@ fn Mover.best_route(
 
     vacated = @held_base(@crews[vehicle].status) else continue
     backfill = Leg { vehicle: donor, post: vacated }
-    if not @allows(backfill) { continue }
+    if not @is_allowed_leg(backfill) { continue }
 
     chain = Move { lead: Leg { vehicle, post }, backfill, gain }
-    if @clears(chain, limits) { best = @better(best, chain) }
+    if @is_in_play(chain, limits) { best = @better(best, chain) }
   }
 
   best
@@ -205,7 +223,7 @@ export fn Mover.accept(edit self, move: Move) fails Obstacle {
 
   // No district comes off the uncovered list, or goes on it, before anyone has driven anywhere.
   claim every district: Int {
-    @is_covered_now(district) == (old self).is_covered_now(district)
+    @is_covered_now_spec(district) == (old self).is_covered_now_spec(district)
   }
 
   // This can only rise so far, so a run of accepted moves always comes to an end.
@@ -214,7 +232,7 @@ export fn Mover.accept(edit self, move: Move) fails Obstacle {
   }
 
   gain = @check_move(move)
-  if @limit_on(Move { ..move, gain }) is some(obstacle) { fail obstacle }
+  if @first_limit(Move { ..move, gain }) is some(obstacle) { fail obstacle }
   @carry_out(move)
 }
 
@@ -242,7 +260,7 @@ export fn Mover.insist(edit self, move: Move) fails Obstacle {
   claim if succeeds { @has_noted_move(old self, move.lead.vehicle) }
   claim if succeeds and move.backfill is some(leg) { @has_noted_move(old self, leg.vehicle) }
   claim every district: Int {
-    @is_covered_now(district) == (old self).is_covered_now(district)
+    @is_covered_now_spec(district) == (old self).is_covered_now_spec(district)
   }
 
   claim if succeeds {
@@ -268,14 +286,14 @@ fn Mover.check_move(self, move: Move) -> Int fails Obstacle {
   proof gain_splits(self, move)
   post = move.lead.post
   closed = @demand_within_reach(post, @gaps())
-  opened = @demand_out_of_reach(post, @held_only_by(move.last_leg().vehicle))
+  opened = @demand_out_of_reach(post, @dependents(move.donor()))
   gain = closed - opened
   if gain <= @settings.threshold { fail :too_little_gain }
   gain
 }
 
 fn Mover.carry_out(edit self, move: Move) {
-  proved require @is_fair(move)
+  proved require @is_allowed(move)
 
   settle_time = @settings.settle_time
   @crews[move.lead.vehicle].set_off(move.lead.post, @now, settle_time)
@@ -310,7 +328,7 @@ pub type Obstacle =
   | not_urgent(VehicleId)
 
 fn Mover.obstacle_to(self, leg: Leg) -> Obstacle? {
-  claim (result is none) == @is_fair_leg(leg)
+  claim (result is none) == @is_allowed_leg_spec(leg)
 
   if not @has_vehicle(leg.vehicle) or not @town.posts.has(leg.post) { return :not_a_move }
   status = @crews[leg.vehicle].status
@@ -321,7 +339,11 @@ fn Mover.obstacle_to(self, leg: Leg) -> Obstacle? {
   none
 }
 
-fn Mover.allows(self, leg: Leg) -> Bool { @obstacle_to(leg) is none }
+fn Mover.is_allowed_leg(self, leg: Leg) -> Bool {
+  claim result == @is_allowed_leg_spec(leg)
+
+  @obstacle_to(leg) is none
+}
 
 fn Mover.better(self, best: Move?, other: Move) -> Move {
   proved require @is_candidate(other), if best is some(move) { @is_candidate(move) }
@@ -337,13 +359,13 @@ fn Mover.rank(self, move: Move) -> Rank {
   claim result.spared_crews == @burden_of(move) and result.forgone_gain == -move.gain
   claim result.settling_crews == @upset_of(move)
   claim @tie_breaks(move)
-    == (result.vehicles, result.drive, result.workload, result.lead, result.post, result.last)
+    == (result.vehicles, result.drive, result.workload, result.lead, result.post, result.donor)
 
   var rank = Rank {
     forgone_gain: -move.gain,
     lead: move.lead.vehicle,
     post: move.lead.post,
-    last: move.last_leg().vehicle,
+    donor: move.donor(),
   }
 
   @add_costs(edit rank, move.lead)
@@ -361,7 +383,7 @@ inline fn Mover.add_costs(self, edit rank: Rank, leg: Leg) {
 }
 
 fn Mover.start_of(self, leg: Leg) -> DistrictId {
-  proved require @allows(leg)
+  proved require @is_allowed_leg(leg)
 
   @crews[leg.vehicle].status.position() else panic("an allowed leg's vehicle is available")
 }

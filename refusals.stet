@@ -45,6 +45,8 @@ fn Mover.is_refused(self, leg: Leg) -> Bool {
 }
 
 fn Mover.is_in_force(self, refusal: Refusal) -> Bool {
+  claim result == @is_in_force_spec(refusal)
+
   @refused_until.get(refusal) is some(until) and @now <= until
 }
 

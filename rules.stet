@@ -1,4 +1,7 @@
 // The terms that the claims use. None of this runs, and none of it calls the code that it judges.
+//
+// Where the code works out the same thing, `NAME_spec` judges the function `NAME`. The two are kept
+// apart however alike they look, so that one slip can't change both.
 
 part of standby
 
@@ -6,7 +9,8 @@ spec fn is_available(status: Status) -> Bool {
   status is :idle(_) | :driving(_) or (status is :on_break(meal) and not meal.is_protected)
 }
 
-// Whether a map with this many districts has each one that the status names.
+// Whether a map with this many districts has each one that the status names. This judges
+// `Status.unknown_district`.
 spec fn fits_map(status: Status, size: Int) -> Bool {
   match status {
     :idle(district) => 0 <= district < size
@@ -26,6 +30,7 @@ spec fn Mover.knows_of(self, refusal: Refusal) -> Bool {
   }
 }
 
+// This judges `Town.is_within`.
 spec fn Mover.can_drive(self, from: Int, to: Int, limit: Int) -> Bool {
   @town.travel.get(from * @town.demand.size + to) is some(time)
     and time != no_route
@@ -42,27 +47,27 @@ spec fn Mover.can_get_to(self, status: Status, to: Int, limit: Int) -> Bool {
   }
 }
 
-spec fn Mover.is_covered_now(self, district: Int) -> Bool {
+spec fn Mover.is_covered_now_spec(self, district: Int) -> Bool {
   any crew in @crews { @can_get_to(crew.status, district, @settings.response_time) }
 }
 
-spec fn Mover.all_districts(self) -> List<Int> { range_list(0, @town.demand.size) }
+spec fn Mover.districts_spec(self) -> List<Int> { range_list(0, @town.demand.size) }
 
 // Whether the dispatcher's refusal still holds.
-spec fn Mover.is_heeding(self, refusal: Refusal) -> Bool {
+spec fn Mover.is_in_force_spec(self, refusal: Refusal) -> Bool {
   @refused_until.has(refusal) and @refused_until[refusal] >= @now
 }
 
 // Whether this is an available vehicle's short drive to a post, which nobody has refused.
-spec fn Mover.is_fair_leg(self, leg: Leg) -> Bool {
+spec fn Mover.is_allowed_leg_spec(self, leg: Leg) -> Bool {
   0 <= leg.vehicle < @crews.size
     and is_available(@crews[leg.vehicle].status)
     and @town.posts.has(leg.post)
     and not @is_based_at(@crews[leg.vehicle].status, leg.post)
     and @can_get_to(@crews[leg.vehicle].status, leg.post, @settings.max_drive)
-    and not @is_heeding(:leg(leg))
-    and not @is_heeding(:vehicle(leg.vehicle))
-    and not @is_heeding(:post(leg.post))
+    and not @is_in_force_spec(:leg(leg))
+    and not @is_in_force_spec(:vehicle(leg.vehicle))
+    and not @is_in_force_spec(:post(leg.post))
 }
 
 // Where a drive will leave its vehicle. No length of time gets it past a closed road.
@@ -72,13 +77,13 @@ spec fn Mover.end_of(self, drive: Drive) -> Int {
 }
 
 // Whether the vehicle has a route to its destination, and that takes more than `max_drive`.
-spec fn Mover.is_long_way_off(self, status: Status) -> Bool {
+spec fn Mover.is_far_off_spec(self, status: Status) -> Bool {
   status is :driving(drive)
     and @can_drive(drive.district, drive.destination, u32.max_value())
     and not @can_drive(drive.district, drive.destination, @settings.max_drive)
 }
 
-// Whether the vehicle is available, and will end up in this district.
+// Whether the vehicle is available, and will end up in this district. This judges `Status.base`.
 spec fn Mover.is_based_at(self, status: Status, district: Int) -> Bool {
   match status {
     :idle(here) => here == district
@@ -88,7 +93,7 @@ spec fn Mover.is_based_at(self, status: Status, district: Int) -> Bool {
   }
 }
 
-// Whether the vehicle is available, and is in this district now.
+// Whether the vehicle is available, and is in this district now. This judges `Status.position`.
 spec fn is_in(status: Status, district: Int) -> Bool {
   match status {
     :idle(here) => here == district
@@ -106,12 +111,12 @@ spec fn Mover.has_set_off(self, before: Mover, leg: Leg) -> Bool {
     and is_in(crew.status, drive.district)
 }
 
-spec fn Mover.is_fair(self, move: Move) -> Bool {
-  @is_fair_leg(move.lead)
+spec fn Mover.is_allowed(self, move: Move) -> Bool {
+  @is_allowed_leg_spec(move.lead)
     and if move.backfill is some(backfill) {
-      @is_fair_leg(backfill)
+      @is_allowed_leg_spec(backfill)
         and @is_based_at(@crews[move.lead.vehicle].status, backfill.post)
-        and not @is_long_way_off(@crews[move.lead.vehicle].status)
+        and not @is_far_off_spec(@crews[move.lead.vehicle].status)
     }
 }
 
@@ -132,7 +137,7 @@ spec fn Mover.reaches_in_the_end(self, status: Status, district: Int) -> Bool {
 
 // Whether a gain may rely on this vehicle to cover the district.
 spec fn Mover.holds(self, status: Status, district: Int) -> Bool {
-  @reaches_in_the_end(status, district) and not @is_long_way_off(status)
+  @reaches_in_the_end(status, district) and not @is_far_off_spec(status)
 }
 
 spec fn Mover.is_held(self, district: Int) -> Bool {
@@ -149,7 +154,7 @@ spec fn Mover.is_held_after(self, move: Move, district: Int) -> Bool {
 spec fn Mover.diverts_from(self, move: Move, district: Int) -> Bool {
   any vehicle, crew in @crews {
     move.shifts(vehicle)
-      and @is_long_way_off(crew.status)
+      and @is_far_off_spec(crew.status)
       and @reaches_in_the_end(crew.status, district)
   }
 }
@@ -166,7 +171,7 @@ spec fn Mover.will_hold(self, status: Status, district: Int) -> Bool {
   }
 }
 
-spec fn Mover.is_gap(self, district: Int) -> Bool {
+spec fn Mover.is_gap_spec(self, district: Int) -> Bool {
   not any crew in @crews {
     @holds(crew.status, district) or @will_hold(crew.status, district)
   }
@@ -179,31 +184,31 @@ spec fn Mover.demand_if(self, district: Int, condition: Bool) -> Int {
 // The demand that's covered once every vehicle has driven as far as it can, leaving out those that
 // are far off.
 spec fn Mover.covered_demand(self) -> Int {
-  @all_districts().sum(district => @demand_if(district, @is_held(district)))
+  @districts_spec().sum(district => @demand_if(district, @is_held(district)))
 }
 
 spec fn Mover.covered_demand_after(self, move: Move) -> Int {
-  @all_districts().sum(district => @demand_if(district, @is_held_after(move, district)))
+  @districts_spec().sum(district => @demand_if(district, @is_held_after(move, district)))
 }
 
 spec fn Mover.gain_in(self, move: Move, district: Int) -> Int {
   if @is_held_after(move, district) {
-    @demand_if(district, @is_gap(district))
+    @demand_if(district, @is_gap_spec(district))
   } else {
     -@demand_if(district, @is_held(district) or @diverts_from(move, district))
   }
 }
 
 spec fn Mover.gain_of(self, move: Move) -> Int {
-  @all_districts().sum(district => @gain_in(move, district))
+  @districts_spec().sum(district => @gain_in(move, district))
 }
 
 spec fn Mover.is_worthwhile(self, move: Move) -> Bool {
-  @is_fair(move) and @gain_of(move) > @settings.threshold
+  @is_allowed(move) and @gain_of(move) > @settings.threshold
 }
 
 // What a crew's workload should be after this many more seconds in the same status.
-spec fn workload_later(crew: Crew, elapsed: Int) -> Int {
+spec fn workload_after_spec(crew: Crew, elapsed: Int) -> Int {
   if crew.status is :on_call(_) | :driving(_) { return crew.workload + elapsed }
   if crew.status is :on_break(_) { max(crew.workload - elapsed, 0) } else { crew.workload }
 }
@@ -229,12 +234,12 @@ spec fn Mover.upset_of(self, move: Move) -> Int {
     + if move.backfill is some(leg) and @is_settling(leg.vehicle) { 1 } else { 0 }
 }
 
-spec fn Mover.has_used_allowance(self, vehicle: Int) -> Bool {
+spec fn Mover.is_out_of_moves_spec(self, vehicle: Int) -> Bool {
   @crews.get(vehicle) is some(crew) and 0 < @settings.max_moves <= crew.taken_from.size
 }
 
 // Whether the leg's crew is settling, and one of the moves in this spell took it from that post.
-spec fn Mover.is_return_trip(self, leg: Leg) -> Bool {
+spec fn Mover.is_sent_back_spec(self, leg: Leg) -> Bool {
   @is_settling(leg.vehicle)
     and @crews.get(leg.vehicle) is some(crew)
     and crew.spell is some(spell)
@@ -242,12 +247,14 @@ spec fn Mover.is_return_trip(self, leg: Leg) -> Bool {
 }
 
 // Whether the crew is settling, tired or at a meal, and this gain isn't urgent.
-spec fn Mover.can_wait(self, vehicle: Int, gain: Int) -> Bool {
+spec fn Mover.is_not_urgent_spec(self, vehicle: Int, gain: Int) -> Bool {
   (@is_settling(vehicle) or @burden_on(vehicle) > 0) and not gain > @settings.urgent_threshold
 }
 
 spec fn Mover.is_leg_within_limits(self, leg: Leg, gain: Int) -> Bool {
-  not (@has_used_allowance(leg.vehicle) or @is_return_trip(leg) or @can_wait(leg.vehicle, gain))
+  not (@is_out_of_moves_spec(leg.vehicle)
+    or @is_sent_back_spec(leg)
+    or @is_not_urgent_spec(leg.vehicle, gain))
 }
 
 spec fn Mover.is_within_limits(self, move: Move, gain: Int) -> Bool {
@@ -260,15 +267,15 @@ spec fn Mover.is_acceptable(self, move: Move) -> Bool {
 }
 
 // Which limit is reported, for a move with this gain.
-spec fn Mover.first_limit(self, move: Move, gain: Int) -> Obstacle? {
+spec fn Mover.first_limit_spec(self, move: Move, gain: Int) -> Obstacle? {
   lead = move.lead
   last = move.backfill else lead
-  if @has_used_allowance(lead.vehicle) { return :out_of_moves(lead.vehicle) }
-  if @has_used_allowance(last.vehicle) { return :out_of_moves(last.vehicle) }
-  if @is_return_trip(lead) { return :sent_back(lead.vehicle) }
-  if @is_return_trip(last) { return :sent_back(last.vehicle) }
-  if @can_wait(lead.vehicle, gain) { return :not_urgent(lead.vehicle) }
-  if @can_wait(last.vehicle, gain) { return :not_urgent(last.vehicle) }
+  if @is_out_of_moves_spec(lead.vehicle) { return :out_of_moves(lead.vehicle) }
+  if @is_out_of_moves_spec(last.vehicle) { return :out_of_moves(last.vehicle) }
+  if @is_sent_back_spec(lead) { return :sent_back(lead.vehicle) }
+  if @is_sent_back_spec(last) { return :sent_back(last.vehicle) }
+  if @is_not_urgent_spec(lead.vehicle, gain) { return :not_urgent(lead.vehicle) }
+  if @is_not_urgent_spec(last.vehicle, gain) { return :not_urgent(last.vehicle) }
   none
 }
 
@@ -311,6 +318,7 @@ spec fn is_driving_to(status: Status, district: Int) -> Bool {
 
 // Whether the status takes up the earlier one again. That's waiting in the same district or driving
 // back there from another, or being on the same meal break, or driving to the same destination.
+// This judges `Status.resumed_from`.
 spec fn resumes(status: Status, earlier: Status) -> Bool {
   match earlier {
     :idle(home) => if is_in(status, home) {
@@ -413,7 +421,7 @@ pub proof fn proposals_raise_coverage(mover: Mover) {
 
 // The demand that the vehicle would have brought into cover, and that's left out after the move.
 spec fn Mover.let_down_by(self, move: Move, status: Status) -> Int {
-  @all_districts().sum(district => {
+  @districts_spec().sum(district => {
     was_waiting = @reaches_in_the_end(status, district) and not @is_held(district)
     @demand_if(district, was_waiting and not @is_held_after(move, district))
   })

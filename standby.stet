@@ -177,7 +177,7 @@ export fn Mover.advance_to(edit self, now: Seconds) fails BadInput {
   claim every vehicle, crew in old @crews { @crews[vehicle].before_move == crew.before_move }
   claim if succeeds {
     every vehicle, crew in old @crews {
-      @crews[vehicle].workload == workload_later(crew, now - old @now)
+      @crews[vehicle].workload == workload_after_spec(crew, now - old @now)
     }
   }
 

@@ -52,14 +52,14 @@ export fn Mover.take_back(edit self) fails CannotTakeBack {
   }
 
   claim every district: Int {
-    @is_covered_now(district) == (old self).is_covered_now(district)
+    @is_covered_now_spec(district) == (old self).is_covered_now_spec(district)
   }
 
   move = @latest_move else fail :nothing_to_take_back
   @check_same_crew_is_free(move.lead.vehicle)
-  @check_same_crew_is_free(move.last_leg().vehicle)
+  @check_same_crew_is_free(move.donor())
   @check_still_on_its_way(move.lead.vehicle)
-  @check_still_on_its_way(move.last_leg().vehicle)
+  @check_still_on_its_way(move.donor())
 
   @crews[move.lead.vehicle].take_back_move()
   if move.backfill is some(backfill) { @crews[backfill.vehicle].take_back_move() }

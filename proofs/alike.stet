@@ -22,16 +22,16 @@ proof fn judged_alike(a: Mover, b: Mover, move: Move) {
   claim a.gain_of(move) == b.gain_of(move)
   claim a.is_worthwhile(move) == b.is_worthwhile(move)
   claim a.is_acceptable(move) == b.is_acceptable(move)
-  claim a.first_limit(move, move.gain) == b.first_limit(move, move.gain)
+  claim a.first_limit_spec(move, move.gain) == b.first_limit_spec(move, move.gain)
   claim a.burden_of(move) == b.burden_of(move) and a.upset_of(move) == b.upset_of(move)
   claim a.tie_breaks(move) == b.tie_breaks(move)
 
   prove every d: Int { a.is_held(d) == b.is_held(d) }
-  prove every d: Int { a.is_gap(d) == b.is_gap(d) }
+  prove every d: Int { a.is_gap_spec(d) == b.is_gap_spec(d) }
   prove every d: Int { a.is_held_after(move, d) == b.is_held_after(move, d) }
   prove every d: Int { a.diverts_from(move, d) == b.diverts_from(move, d) }
   prove every d: Int { a.gain_in(move, d) == b.gain_in(move, d) }
-  prove a.is_fair(move) == b.is_fair(move)
+  prove a.is_allowed(move) == b.is_allowed(move)
 }
 
 // Each one's best move goes before the other's, and no two moves tie.

@@ -12,10 +12,12 @@ spec fn Mover.depends_on(self, vehicle: Int, district: Int) -> Bool {
     and not @is_held_by_another(vehicle, district)
 }
 
-spec fn Mover.all_gaps(self) -> List<Int> { @all_districts().filter(district => @is_gap(district)) }
+spec fn Mover.gaps_spec(self) -> List<Int> {
+  @districts_spec().filter(district => @is_gap_spec(district))
+}
 
-spec fn Mover.dependents(self, vehicle: Int) -> List<Int> {
-  @all_districts().filter(district => @depends_on(vehicle, district))
+spec fn Mover.dependents_spec(self, vehicle: Int) -> List<Int> {
+  @districts_spec().filter(district => @depends_on(vehicle, district))
 }
 
 spec fn Mover.reached(self, post: Int, district: Int) -> Int {
@@ -27,60 +29,60 @@ spec fn Mover.missed(self, post: Int, district: Int) -> Int {
 }
 
 spec fn Mover.closed_by(self, post: Int) -> Int {
-  @all_gaps().sum(district => @reached(post, district))
+  @gaps_spec().sum(district => @reached(post, district))
 }
 
 spec fn Mover.opened_by(self, donor: Int, post: Int) -> Int {
-  @dependents(donor).sum(district => @missed(post, district))
+  @dependents_spec(donor).sum(district => @missed(post, district))
 }
 
-spec fn Move.donor(self) -> Int {
+spec fn Move.donor_spec(self) -> Int {
   if @backfill is some(backfill) { backfill.vehicle } else { @lead.vehicle }
 }
 
 spec fn Mover.quick_gain(self, move: Move) -> Int {
-  @closed_by(move.lead.post) - @opened_by(move.donor(), move.lead.post)
+  @closed_by(move.lead.post) - @opened_by(move.donor_spec(), move.lead.post)
 }
 
 // Whether the search could pick this move.
 spec fn Mover.is_candidate(self, move: Move) -> Bool {
-  @is_fair(move) and move.gain > @settings.threshold and move.gain == @quick_gain(move)
+  @is_allowed(move) and move.gain > @settings.threshold and move.gain == @quick_gain(move)
 }
 
 // Whether a search with these limits may return a move that has this gain.
-spec fn Mover.is_in_play(self, move: Move, gain: Int, limits: Limits) -> Bool {
+spec fn Mover.is_in_play_spec(self, move: Move, gain: Int, limits: Limits) -> Bool {
   limits is :waived or @is_within_limits(move, gain)
 }
 
 // Whether the search may pass over `other`, given the best that it has found.
 spec fn Mover.rules_out(self, best: Move?, other: Move, limits: Limits) -> Bool {
-  if @is_fair(other)
+  if @is_allowed(other)
       and @quick_gain(other) > @settings.threshold
-      and @is_in_play(other, @quick_gain(other), limits) {
+      and @is_in_play_spec(other, @quick_gain(other), limits) {
     @goes_before(best, other, @quick_gain(other))
   }
 }
 
 proof fn gain_splits(mover: Mover, move: Move) {
-  require mover.is_fair(move)
+  require mover.is_allowed(move)
   claim mover.gain_of(move) == mover.quick_gain(move)
 
   spec post = move.lead.post
-  spec donor = move.donor()
-  spec all = mover.all_districts()
+  spec donor = move.donor_spec()
+  spec all = mover.districts_spec()
 
   // A chain refills the lead's post, so it covers just what its donor would by driving all the way.
   // A district is won if it's a gap that the post reaches, and lost if only the donor reached it.
   prove every d in all {
     mover.gain_in(move, d)
-      == (if mover.is_gap(d) { mover.reached(post, d) } else { 0 })
+      == (if mover.is_gap_spec(d) { mover.reached(post, d) } else { 0 })
         - (if mover.depends_on(donor, d) { mover.missed(post, d) } else { 0 })
   }
 }
 
 // Once a move's vehicles have set off, covered demand is higher by at least the move's gain.
 proof fn coverage_follows(before: Mover, after: Mover, move: Move) {
-  require before.is_fair(move)
+  require before.is_allowed(move)
   require identical(after.town, before.town), after.settings == before.settings
   require after.crews.size == before.crews.size
   require every vehicle, crew in before.crews {
@@ -101,19 +103,19 @@ proof fn absence_is_not_felt(mover: Mover, without: Mover, vehicle: VehicleId, m
   require without.crews.size == mover.crews.size, 0 <= vehicle < mover.crews.size
   require without.crews[vehicle].status is :off_duty
   require every other, crew in mover.crews { other == vehicle or without.crews[other] == crew }
-  claim if mover.is_long_way_off(mover.crews[vehicle].status) and not move.shifts(vehicle) {
+  claim if mover.is_far_off_spec(mover.crews[vehicle].status) and not move.shifts(vehicle) {
     without.is_worthwhile(move) == mover.is_worthwhile(move)
       and without.is_acceptable(move) == mover.is_acceptable(move)
   }
 
-  if mover.is_long_way_off(mover.crews[vehicle].status) and not move.shifts(vehicle) {
+  if mover.is_far_off_spec(mover.crews[vehicle].status) and not move.shifts(vehicle) {
     prove every d: Int { without.is_held(d) == mover.is_held(d) }
-    prove every d: Int { without.is_gap(d) == mover.is_gap(d) }
+    prove every d: Int { without.is_gap_spec(d) == mover.is_gap_spec(d) }
     prove every d: Int {
       without.is_held_after(move, d) == mover.is_held_after(move, d)
     }
 
     prove every d: Int { without.gain_in(move, d) == mover.gain_in(move, d) }
-    prove without.is_fair(move) == mover.is_fair(move)
+    prove without.is_allowed(move) == mover.is_allowed(move)
   }
 }
