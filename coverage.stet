@@ -40,7 +40,7 @@ fn Mover.is_far_off(self, status: Status) -> Bool {
 }
 
 // Returns a vehicle's base, unless it's too far off to be relied on there.
-fn Mover.held_base(self, status: Status) -> DistrictId? {
+fn Mover.reliable_base(self, status: Status) -> DistrictId? {
   proved require status.unknown_district(@town) is none
 
   if @is_far_off(status) { none } else { status.base(@town) }
@@ -59,12 +59,12 @@ fn Mover.is_gap(self, district: DistrictId) -> Bool {
   claim result == @is_gap_spec(district)
 
   not @crews.any(
-    crew => @reaches(@held_base(crew.status) else @free_soon_at(crew.status), district)
+    crew => @reaches(@reliable_base(crew.status) else @about_to_be_free_at(crew.status), district)
   )
 }
 
 // An overdue crew doesn't count, or one long call could keep a gap open for as long as it lasted.
-fn Mover.free_soon_at(self, status: Status) -> DistrictId? {
+fn Mover.about_to_be_free_at(self, status: Status) -> DistrictId? {
   release = try status.release()
   if @now <= release.at and release.at - @now <= @settings.lookahead {
     release.district
@@ -73,28 +73,28 @@ fn Mover.free_soon_at(self, status: Status) -> DistrictId? {
   }
 }
 
-// Lists the districts that this vehicle reaches from its base, and that no other holds. They're at
-// stake even if it's far off, since it can't be diverted for free.
+// Lists the districts that this vehicle reaches from its base, and that no other will cover.
+// They're at stake even if it's far off, since it can't be diverted for free.
 fn Mover.dependents(self, vehicle: VehicleId) -> List<DistrictId> {
   proved require @has_vehicle(vehicle)
   claim result == @dependents_spec(vehicle) and @is_on_map(result)
 
   base = @crews[vehicle].status.base(@town)
-  others = @bases_held_without(vehicle)
+  others = @reliable_bases_without(vehicle)
   @districts().filter(district => {
     @reaches(base, district) and not others.any(other => @reaches(other, district))
   })
 }
 
-fn Mover.bases_held_without(self, vehicle: VehicleId) -> List<DistrictId> {
+fn Mover.reliable_bases_without(self, vehicle: VehicleId) -> List<DistrictId> {
   claim every base in result { @town.has(base) }
   claim every district: Int {
-    @is_held_by_another(vehicle, district)
+    @will_be_covered_by_another(vehicle, district)
       == any base in result { @can_drive(base, district, @settings.response_time) }
   }
 
   @vehicles()
-    .filter_map(other => if other == vehicle { none } else { @held_base(@crews[other].status) })
+    .filter_map(other => if other == vehicle { none } else { @reliable_base(@crews[other].status) })
 }
 
 fn Mover.demand_within_reach(self, post: DistrictId, districts: [DistrictId]) -> Int {

@@ -37,9 +37,11 @@ pub fn Crew.workload_after(self, elapsed: Seconds) -> Seconds {
   }
 }
 
+fn Crew.is_tired(self, tired_after: Seconds) -> Bool { @workload > tired_after }
+
 // Whether this crew should be moved only as a last resort.
 pub fn Crew.is_spared(self, tired_after: Seconds) -> Bool {
-  @workload > tired_after or @status is :on_break(_)
+  @is_tired(tired_after) or @status is :on_break(_)
 }
 
 pub fn Crew.move_count(self) -> Size { @taken_from.size }

@@ -55,7 +55,7 @@ pub fn long_calls_earn_a_rest(
       and result.propose() is some(move)
       and move.shifts(vehicle) {
     every other: Move {
-      if result.is_acceptable(other) { result.burden_of(other) > 0 }
+      if result.is_acceptable(other) { result.spared_crews_in(other) > 0 }
     }
   }
 

@@ -79,7 +79,7 @@ fn Mover.best_move(self, limits: Limits) -> Move? {
   }
 
   gaps = @gaps()
-  held = List.filled_by(@crews.size, vehicle => @dependents(vehicle))
+  dependents = List.filled_by(@crews.size, vehicle => @dependents(vehicle))
 
   var best: Move? = none
   for post in @town.posts {
@@ -91,7 +91,7 @@ fn Mover.best_move(self, limits: Limits) -> Move? {
       _rest.has(other.lead.post) or @rules_out(best, other, limits)
     }
 
-    if @best_move_to(post, gaps, held, limits) is some(move) { best = @better(best, move) }
+    if @best_move_to(post, gaps, dependents, limits) is some(move) { best = @better(best, move) }
   }
 
   prove every other: Move {
@@ -103,17 +103,18 @@ fn Mover.best_move(self, limits: Limits) -> Move? {
   best
 }
 
-// `held` has, for each vehicle, the districts that it reaches from its base and that no other
-// holds.
+// `dependents` has, for each vehicle, the districts that it reaches from its base and that no other
+// will cover.
 fn Mover.best_move_to(
   self,
   post: DistrictId,
   gaps: [DistrictId],
-  held: [List<DistrictId>],
+  dependents: [List<DistrictId>],
   limits: Limits,
 ) -> Move? {
-  proved require @town.has(post), gaps == @gaps_spec(), @is_on_map(gaps), held.size == @crews.size
-  proved require every vehicle, districts in held {
+  proved require @town.has(post), gaps == @gaps_spec(), @is_on_map(gaps)
+  proved require dependents.size == @crews.size
+  proved require every vehicle, districts in dependents {
     districts == @dependents_spec(vehicle) and @is_on_map(districts)
   }
 
@@ -130,7 +131,7 @@ fn Mover.best_move_to(
 
   leads = @vehicles().filter(vehicle => @is_allowed_leg(Leg { vehicle, post }))
   var best: Move? = none
-  for donor, districts in held {
+  for donor, districts in dependents {
     invariant if best is some(move) {
       @is_candidate(move) and @is_in_play_spec(move, move.gain, limits)
     }
@@ -190,7 +191,7 @@ fn Mover.best_route(
       }
     }
 
-    vacated = @held_base(@crews[vehicle].status) else continue
+    vacated = @reliable_base(@crews[vehicle].status) else continue
     backfill = Leg { vehicle: donor, post: vacated }
     if not @is_allowed_leg(backfill) { continue }
 
@@ -356,8 +357,8 @@ fn Mover.better(self, best: Move?, other: Move) -> Move {
 
 fn Mover.rank(self, move: Move) -> Rank {
   proved require @is_candidate(move)
-  claim result.spared_crews == @burden_of(move) and result.forgone_gain == -move.gain
-  claim result.settling_crews == @upset_of(move)
+  claim result.spared_crews == @spared_crews_in(move) and result.forgone_gain == -move.gain
+  claim result.settling_crews == @settling_crews_in(move)
   claim @tie_breaks(move)
     == (result.vehicles, result.drive, result.workload, result.lead, result.post, result.donor)
 

@@ -53,7 +53,6 @@ spec fn Mover.is_covered_now_spec(self, district: Int) -> Bool {
 
 spec fn Mover.districts_spec(self) -> List<Int> { range_list(0, @town.demand.size) }
 
-// Whether the dispatcher's refusal still holds.
 spec fn Mover.is_in_force_spec(self, refusal: Refusal) -> Bool {
   @refused_until.has(refusal) and @refused_until[refusal] >= @now
 }
@@ -111,6 +110,7 @@ spec fn Mover.has_set_off(self, before: Mover, leg: Leg) -> Bool {
     and is_in(crew.status, drive.district)
 }
 
+// Whether both legs are allowed, and the backfill takes the post that the lead gives up.
 spec fn Mover.is_allowed(self, move: Move) -> Bool {
   @is_allowed_leg_spec(move.lead)
     and if move.backfill is some(backfill) {
@@ -136,18 +136,20 @@ spec fn Mover.reaches_in_the_end(self, status: Status, district: Int) -> Bool {
 }
 
 // Whether a gain may rely on this vehicle to cover the district.
-spec fn Mover.holds(self, status: Status, district: Int) -> Bool {
+spec fn Mover.will_cover(self, status: Status, district: Int) -> Bool {
   @reaches_in_the_end(status, district) and not @is_far_off_spec(status)
 }
 
-spec fn Mover.is_held(self, district: Int) -> Bool {
-  any crew in @crews { @holds(crew.status, district) }
+spec fn Mover.will_be_covered(self, district: Int) -> Bool {
+  any crew in @crews { @will_cover(crew.status, district) }
 }
 
-spec fn Mover.is_held_after(self, move: Move, district: Int) -> Bool {
+spec fn Mover.will_be_covered_after(self, move: Move, district: Int) -> Bool {
   @can_drive(move.lead.post, district, @settings.response_time)
     or (move.backfill is some(leg) and @can_drive(leg.post, district, @settings.response_time))
-    or any vehicle, crew in @crews { not move.shifts(vehicle) and @holds(crew.status, district) }
+    or any vehicle, crew in @crews {
+      not move.shifts(vehicle) and @will_cover(crew.status, district)
+    }
 }
 
 // Whether the move diverts a far-off vehicle that would have reached the district.
@@ -159,8 +161,8 @@ spec fn Mover.diverts_from(self, move: Move, district: Int) -> Bool {
   }
 }
 
-// Whether a busy crew is due to be free soon, and within reach of the district.
-spec fn Mover.will_hold(self, status: Status, district: Int) -> Bool {
+// Whether a busy crew is about to be free, and within reach of the district.
+spec fn Mover.covers_once_free(self, status: Status, district: Int) -> Bool {
   match status {
     :on_call(some(release)) => 0 <= release.at - @now <= @settings.lookahead
       and @can_drive(release.district, district, @settings.response_time)
@@ -173,7 +175,7 @@ spec fn Mover.will_hold(self, status: Status, district: Int) -> Bool {
 
 spec fn Mover.is_gap_spec(self, district: Int) -> Bool {
   not any crew in @crews {
-    @holds(crew.status, district) or @will_hold(crew.status, district)
+    @will_cover(crew.status, district) or @covers_once_free(crew.status, district)
   }
 }
 
@@ -184,18 +186,18 @@ spec fn Mover.demand_if(self, district: Int, condition: Bool) -> Int {
 // The demand that's covered once every vehicle has driven as far as it can, leaving out those that
 // are far off.
 spec fn Mover.covered_demand(self) -> Int {
-  @districts_spec().sum(district => @demand_if(district, @is_held(district)))
+  @districts_spec().sum(district => @demand_if(district, @will_be_covered(district)))
 }
 
 spec fn Mover.covered_demand_after(self, move: Move) -> Int {
-  @districts_spec().sum(district => @demand_if(district, @is_held_after(move, district)))
+  @districts_spec().sum(district => @demand_if(district, @will_be_covered_after(move, district)))
 }
 
 spec fn Mover.gain_in(self, move: Move, district: Int) -> Int {
-  if @is_held_after(move, district) {
+  if @will_be_covered_after(move, district) {
     @demand_if(district, @is_gap_spec(district))
   } else {
-    -@demand_if(district, @is_held(district) or @diverts_from(move, district))
+    -@demand_if(district, @will_be_covered(district) or @diverts_from(move, district))
   }
 }
 
@@ -213,23 +215,22 @@ spec fn workload_after_spec(crew: Crew, elapsed: Int) -> Int {
   if crew.status is :on_break(_) { max(crew.workload - elapsed, 0) } else { crew.workload }
 }
 
-spec fn Mover.burden_on(self, vehicle: Int) -> Int {
-  crew = @crews.get(vehicle) else return 0
-  if crew.workload > @settings.tired_after or crew.status is :on_break(_) { 1 } else { 0 }
+// Whether the crew is tired or at a meal.
+spec fn Mover.is_spared_spec(self, vehicle: Int) -> Bool {
+  @crews.get(vehicle) is some(crew)
+    and (crew.workload > @settings.tired_after or crew.status is :on_break(_))
 }
 
-// How many of the move's crews are tired or at a meal.
-spec fn Mover.burden_of(self, move: Move) -> Int {
-  @burden_on(move.lead.vehicle)
-    + if move.backfill is some(leg) { @burden_on(leg.vehicle) } else { 0 }
+spec fn Mover.spared_crews_in(self, move: Move) -> Int {
+  (if @is_spared_spec(move.lead.vehicle) { 1 } else { 0 })
+    + if move.backfill is some(leg) and @is_spared_spec(leg.vehicle) { 1 } else { 0 }
 }
 
 spec fn Mover.is_settling(self, vehicle: Int) -> Bool {
   @crews.get(vehicle) is some(crew) and crew.spell is some(spell) and spell.last_second >= @now
 }
 
-// How many of the move's crews are settling.
-spec fn Mover.upset_of(self, move: Move) -> Int {
+spec fn Mover.settling_crews_in(self, move: Move) -> Int {
   (if @is_settling(move.lead.vehicle) { 1 } else { 0 })
     + if move.backfill is some(leg) and @is_settling(leg.vehicle) { 1 } else { 0 }
 }
@@ -248,7 +249,7 @@ spec fn Mover.is_sent_back_spec(self, leg: Leg) -> Bool {
 
 // Whether the crew is settling, tired or at a meal, and this gain isn't urgent.
 spec fn Mover.is_not_urgent_spec(self, vehicle: Int, gain: Int) -> Bool {
-  (@is_settling(vehicle) or @burden_on(vehicle) > 0) and not gain > @settings.urgent_threshold
+  (@is_settling(vehicle) or @is_spared_spec(vehicle)) and not gain > @settings.urgent_threshold
 }
 
 spec fn Mover.is_leg_within_limits(self, leg: Leg, gain: Int) -> Bool {
@@ -370,8 +371,8 @@ spec fn Mover.bar_to_taking_back(self) -> CannotTakeBack? {
 // that are settling, or else has at least this gain.
 spec fn Mover.is_as_good(self, best: Move?, other: Move, gain: Int) -> Bool {
   best is some(move)
-    and (@burden_of(move), @upset_of(move), gain)
-      <= (@burden_of(other), @upset_of(other), move.gain)
+    and (@spared_crews_in(move), @settling_crews_in(move), gain)
+      <= (@spared_crews_in(other), @settling_crews_in(other), move.gain)
 }
 
 // How long the leg's vehicle would take to get to its post, from where it is now.
@@ -404,8 +405,8 @@ spec fn Mover.tie_breaks(self, move: Move) -> (Int, Int, Int, Int, Int, Int) {
 spec fn Mover.goes_before(self, best: Move?, other: Move, gain: Int) -> Bool {
   @is_as_good(best, other, gain)
     and if best is some(move)
-        and @burden_of(move) == @burden_of(other)
-        and @upset_of(move) == @upset_of(other)
+        and @spared_crews_in(move) == @spared_crews_in(other)
+        and @settling_crews_in(move) == @settling_crews_in(other)
         and move.gain == gain {
           @tie_breaks(move) <= @tie_breaks(other)
         }
@@ -422,8 +423,8 @@ pub proof fn proposals_raise_coverage(mover: Mover) {
 // The demand that the vehicle would have brought into cover, and that's left out after the move.
 spec fn Mover.let_down_by(self, move: Move, status: Status) -> Int {
   @districts_spec().sum(district => {
-    was_waiting = @reaches_in_the_end(status, district) and not @is_held(district)
-    @demand_if(district, was_waiting and not @is_held_after(move, district))
+    was_waiting = @reaches_in_the_end(status, district) and not @will_be_covered(district)
+    @demand_if(district, was_waiting and not @will_be_covered_after(move, district))
   })
 }
 

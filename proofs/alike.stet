@@ -23,12 +23,16 @@ proof fn judged_alike(a: Mover, b: Mover, move: Move) {
   claim a.is_worthwhile(move) == b.is_worthwhile(move)
   claim a.is_acceptable(move) == b.is_acceptable(move)
   claim a.first_limit_spec(move, move.gain) == b.first_limit_spec(move, move.gain)
-  claim a.burden_of(move) == b.burden_of(move) and a.upset_of(move) == b.upset_of(move)
+  claim a.spared_crews_in(move) == b.spared_crews_in(move)
+    and a.settling_crews_in(move) == b.settling_crews_in(move)
   claim a.tie_breaks(move) == b.tie_breaks(move)
 
-  prove every d: Int { a.is_held(d) == b.is_held(d) }
+  prove every d: Int { a.will_be_covered(d) == b.will_be_covered(d) }
   prove every d: Int { a.is_gap_spec(d) == b.is_gap_spec(d) }
-  prove every d: Int { a.is_held_after(move, d) == b.is_held_after(move, d) }
+  prove every d: Int {
+    a.will_be_covered_after(move, d) == b.will_be_covered_after(move, d)
+  }
+
   prove every d: Int { a.diverts_from(move, d) == b.diverts_from(move, d) }
   prove every d: Int { a.gain_in(move, d) == b.gain_in(move, d) }
   prove a.is_allowed(move) == b.is_allowed(move)

@@ -2,14 +2,14 @@
 
 part of standby
 
-spec fn Mover.is_held_by_another(self, vehicle: Int, district: Int) -> Bool {
-  any other, crew in @crews { other != vehicle and @holds(crew.status, district) }
+spec fn Mover.will_be_covered_by_another(self, vehicle: Int, district: Int) -> Bool {
+  any other, crew in @crews { other != vehicle and @will_cover(crew.status, district) }
 }
 
 spec fn Mover.depends_on(self, vehicle: Int, district: Int) -> Bool {
   0 <= vehicle < @crews.size
     and @reaches_in_the_end(@crews[vehicle].status, district)
-    and not @is_held_by_another(vehicle, district)
+    and not @will_be_covered_by_another(vehicle, district)
 }
 
 spec fn Mover.gaps_spec(self) -> List<Int> {
@@ -93,7 +93,10 @@ proof fn coverage_follows(before: Mover, after: Mover, move: Move) {
   require if move.backfill is some(leg) { after.has_set_off(before, leg) }
   claim after.covered_demand() >= before.covered_demand() + before.gain_of(move)
 
-  prove every d: Int { after.is_held(d) == before.is_held_after(move, d) }
+  prove every d: Int {
+    after.will_be_covered(d) == before.will_be_covered_after(move, d)
+  }
+
   prove after.covered_demand() == before.covered_demand_after(move)
 }
 
@@ -109,10 +112,10 @@ proof fn absence_is_not_felt(mover: Mover, without: Mover, vehicle: VehicleId, m
   }
 
   if mover.is_far_off_spec(mover.crews[vehicle].status) and not move.shifts(vehicle) {
-    prove every d: Int { without.is_held(d) == mover.is_held(d) }
+    prove every d: Int { without.will_be_covered(d) == mover.will_be_covered(d) }
     prove every d: Int { without.is_gap_spec(d) == mover.is_gap_spec(d) }
     prove every d: Int {
-      without.is_held_after(move, d) == mover.is_held_after(move, d)
+      without.will_be_covered_after(move, d) == mover.will_be_covered_after(move, d)
     }
 
     prove every d: Int { without.gain_in(move, d) == mover.gain_in(move, d) }
