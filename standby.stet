@@ -3,7 +3,8 @@
 // A panic would abort the simulator.
 must not panic
 
-part coverage, moves, limits, take_back, refusals, rules, laws, proofs/gain, proofs/alike
+part coverage, moves, search, ranking, obstacles, limits, take_back, refusals
+part rules, laws, proofs/gain, proofs/alike
 
 import ./bad_input { BadInput }
 import ./crew { BeforeMove, Crew }
