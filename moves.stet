@@ -29,30 +29,7 @@ fn Move.donor(self) -> VehicleId {
 // passes, nothing changes.
 export fn Mover.accept(edit self, move: Move) fails Obstacle {
   claim succeeds == (old self).is_acceptable(move)
-  claim if fails { identical(self, old self) }
-  claim @crews.size == old @crews.size
-  claim identical(self, Mover { ..old self, crews: @crews, latest_move: @latest_move })
-  claim if succeeds { @latest_move == move }
-  claim every vehicle, crew in old @crews { move.shifts(vehicle) or @crews[vehicle] == crew }
-  claim every vehicle, crew in old @crews { @crews[vehicle].workload == crew.workload }
-
-  // Each vehicle is now driving to its post, and is still where it was.
-  claim if succeeds { @has_set_off(old self, move.lead) }
-  claim if succeeds and move.backfill is some(leg) { @has_set_off(old self, leg) }
-
-  // The move counts for each of its crews, and leaves them settling.
-  claim if succeeds { @has_noted_move(old self, move.lead.vehicle) }
-  claim if succeeds and move.backfill is some(leg) { @has_noted_move(old self, leg.vehicle) }
-
-  // No district comes off the uncovered list, or goes on it, before anyone has driven anywhere.
-  claim every district: Int {
-    @is_covered_now_spec(district) == (old self).is_covered_now_spec(district)
-  }
-
-  // This can only rise so far, so a run of accepted moves always comes to an end.
-  claim if succeeds {
-    @covered_demand() > (old self).covered_demand() + @settings.threshold
-  }
+  claim if succeeds { @has_carried_out(old self, move) } else { identical(self, old self) }
 
   gain = @check_move(move)
   if @first_limit(Move { ..move, gain }) is some(obstacle) { fail obstacle }
@@ -63,31 +40,11 @@ export fn Mover.accept(edit self, move: Move) fails Obstacle {
 // stops it. It counts, and starts settling, like any accepted move.
 export fn Mover.insist(edit self, move: Move) fails Obstacle {
   claim succeeds == (old self).is_worthwhile(move)
+  claim if succeeds { @has_carried_out(old self, move) } else { identical(self, old self) }
 
   // A crew on a call or a protected meal break is never moved.
   claim every vehicle, crew in old @crews {
-    if crew.status is :on_call(_) or (crew.status is :on_break(meal) and meal.is_protected) {
-      @crews[vehicle] == crew
-    }
-  }
-
-  // The rest is just as for `accept`.
-  claim if fails { identical(self, old self) }
-  claim @crews.size == old @crews.size
-  claim identical(self, Mover { ..old self, crews: @crews, latest_move: @latest_move })
-  claim if succeeds { @latest_move == move }
-  claim every vehicle, crew in old @crews { move.shifts(vehicle) or @crews[vehicle] == crew }
-  claim every vehicle, crew in old @crews { @crews[vehicle].workload == crew.workload }
-  claim if succeeds { @has_set_off(old self, move.lead) }
-  claim if succeeds and move.backfill is some(leg) { @has_set_off(old self, leg) }
-  claim if succeeds { @has_noted_move(old self, move.lead.vehicle) }
-  claim if succeeds and move.backfill is some(leg) { @has_noted_move(old self, leg.vehicle) }
-  claim every district: Int {
-    @is_covered_now_spec(district) == (old self).is_covered_now_spec(district)
-  }
-
-  claim if succeeds {
-    @covered_demand() > (old self).covered_demand() + @settings.threshold
+    if is_on_call_or_protected_break(crew.status) { @crews[vehicle] == crew }
   }
 
   _ = @check_move(move)

@@ -45,6 +45,8 @@ fn Mover.rank(self, move: Move) -> Rank {
   rank
 }
 
+// This is `inline` so that it's proved as part of `rank`, where the leg is known to be allowed, and
+// the sums start at 0 and so can't overflow.
 inline fn Mover.add_costs(self, edit rank: Rank, leg: Leg) {
   crew = @crews[leg.vehicle]
   if crew.is_spared(@settings.tired_after) { rank.spared_crews += 1 }

@@ -9,6 +9,12 @@ spec fn is_available(status: Status) -> Bool {
   status is :idle(_) | :driving(_) or (status is :on_break(meal) and not meal.is_protected)
 }
 
+// These are the crews that SPEC.md says are never moved. It doesn't use `is_available`, so that the
+// claims about them would catch a slip there.
+spec fn is_on_call_or_protected_break(status: Status) -> Bool {
+  status is :on_call(_) or (status is :on_break(meal) and meal.is_protected)
+}
+
 // Whether a map with this many districts has each one that the status names. This judges
 // `Status.unknown_district`.
 spec fn fits_map(status: Status, size: Int) -> Bool {
@@ -304,6 +310,29 @@ spec fn Mover.has_noted_move(self, before: Mover, vehicle: Int) -> Bool {
           spell.first_move == was.taken_from.size
         }
     }
+}
+
+// All that accepting a move does, whether or not the dispatcher insisted on it.
+spec fn Mover.has_carried_out(self, before: Mover, move: Move) -> Bool {
+  identical(self, Mover { ..before, crews: @crews, latest_move: move })
+    and @crews.size == before.crews.size
+    and (every vehicle, crew in before.crews {
+      (move.shifts(vehicle) or @crews[vehicle] == crew)
+        and @crews[vehicle].workload == crew.workload
+    })
+    // Each vehicle is now driving to its post, and is still where it was. The move counts for its
+    // crew, and leaves them settling.
+    and @has_set_off(before, move.lead)
+    and @has_noted_move(before, move.lead.vehicle)
+    and (if move.backfill is some(leg) {
+      @has_set_off(before, leg) and @has_noted_move(before, leg.vehicle)
+    })
+    // No district comes off the uncovered list, or goes on it, before anyone has driven anywhere.
+    and (every district: Int {
+      @is_covered_now_spec(district) == before.is_covered_now_spec(district)
+    })
+    // This can only rise so far, so a run of accepted moves always comes to an end.
+    and @covered_demand() > before.covered_demand() + @settings.threshold
 }
 
 // Whether this is one of the move's vehicles, driving to the post that the move gave it.

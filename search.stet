@@ -8,19 +8,14 @@ export fn Mover.propose(self) -> Move? {
   claim if result is some(move) { @is_acceptable(move) and move.gain == @gain_of(move) }
 
   // No worthwhile move within the limits is missed, and none would be kinder to tired crews, or
-  // else to settling ones, or else gain more.
-  claim every other: Move {
-    if @is_acceptable(other) { @is_as_good(result, other, @gain_of(other)) }
-  }
-
-  // A tie goes to the fewest vehicles, then the least driving, and then the least workload.
+  // else to settling ones, or else gain more, or else win a tie.
   claim every other: Move {
     if @is_acceptable(other) { @goes_before(result, other, @gain_of(other)) }
   }
 
   // A crew on a call or a protected meal break is never moved.
   claim every vehicle, crew in @crews {
-    if crew.status is :on_call(_) or (crew.status is :on_break(meal) and meal.is_protected) {
+    if is_on_call_or_protected_break(crew.status) {
       not (result is some(move) and move.shifts(vehicle))
     }
   }

@@ -32,9 +32,7 @@ export fn Mover.take_back(edit self) fails CannotTakeBack {
 
   // A crew on a call or a protected meal break is never moved.
   claim every vehicle, crew in old @crews {
-    if crew.status is :on_call(_) or (crew.status is :on_break(meal) and meal.is_protected) {
-      @crews[vehicle] == crew
-    }
+    if is_on_call_or_protected_break(crew.status) { @crews[vehicle] == crew }
   }
 
   // All that's ever undone is a drive to the post that the move gave the crew.
