@@ -11,11 +11,9 @@ pub data Crew {
   taken_from: List<DistrictId> = [],
   // Its latest spell of settling, which may have run out.
   spell: Spell? = none,
-  // What it goes back to if its latest move is taken back. This is kept only while it's on the
-  // drive that the move gave it.
-  before_move: BeforeMove? = none,
 }
 
+// What a crew goes back to if a move is taken back.
 pub data BeforeMove { status: Status, spell: Spell? }
 
 pub data Spell {
@@ -64,33 +62,31 @@ pub fn Crew.has_just_left(self, post: DistrictId, now: Seconds) -> Bool {
 }
 
 pub fn Crew.report(edit self, status: Status) {
-  if not @status.is_same_drive(status) { @before_move = none }
-
   // Whoever takes over a vehicle that's been off duty starts fresh.
   if status is :off_duty { self = Crew { status } } else { @status = status }
   if status is :on_call(_) { @spell = none }
 }
 
-// Begins a drive that a move asks for.
-pub fn Crew.set_off(edit self, post: DistrictId, now: Seconds, settle_time: Seconds) {
+// Begins a drive that a move asks for, and returns what `take_back_move` would need to undo that.
+pub fn Crew.set_off(edit self, post: DistrictId, now: Seconds, settle_time: Seconds) -> BeforeMove {
   proved require @status.position() is not none
 
   here = @status.position() else panic("it's available")
-  @before_move = BeforeMove { status: @status, spell: @spell }
+  before = BeforeMove { status: @status, spell: @spell }
   first_move = @spell_at(now)?.first_move else @taken_from.size
   last_second = Int(now) + settle_time
   @spell = if settle_time == 0 { none } else { Spell { first_move, last_second } }
   @taken_from.push(if @status is :driving(earlier) { earlier.destination } else { here })
   @status = :driving(Drive { district: here, destination: post })
+  before
 }
 
 // Undoes `set_off`, except that the vehicle goes on from where it was last reported.
-pub fn Crew.take_back_move(edit self) {
+pub fn Crew.take_back_move(edit self, before: BeforeMove) {
   proved require @status.position() is not none
-  proved require @before_move is some(before) and before.status.position() is not none
+  proved require before.status.position() is not none
 
   here = @status.position() else panic("it's available")
-  before = @before_move.take() else panic("it has been moved")
   @status = before.status.resumed_from(here)
   @spell = before.spell
   _ = @taken_from.pop()

@@ -250,12 +250,10 @@ pub fn taking_back_undoes_no_report(mover: Mover, move: Move, reports: [Report])
   var after = copy mover
   after.insist(move)
   for at, report in reports {
-    invariant after.latest_move == move
-    invariant every vehicle in 0..after.crews.size {
-      if move.shifts(vehicle) {
-        after.is_on_its_way(vehicle) == every earlier in reports[..at] {
-          if earlier.vehicle == vehicle { move.is_followed_by(vehicle, earlier.status) }
-        }
+    invariant after.is_latest(move)
+    invariant every sent in after.latest_move {
+      (sent.chance is :open(_)) == every earlier in reports[..at] {
+        if earlier.vehicle == sent.leg.vehicle { is_driving_to(earlier.status, sent.leg.post) }
       }
     }
 
@@ -286,9 +284,9 @@ pub fn taking_back_strands_no_crew(
   var after = copy mover
   after.insist(move)
   for report in reports {
-    invariant after.latest_move == move
-    invariant if move.shifts(vehicle) and after.crews.get(vehicle)?.before_move is some(before) {
-      before.status == mover.status(vehicle)
+    invariant after.is_latest(move)
+    invariant every sent in after.latest_move {
+      if sent.chance is :open(before) { before.status == mover.status(sent.leg.vehicle) }
     }
 
     after.advance_to(report.at)

@@ -54,9 +54,16 @@ export fn Mover.insist(edit self, move: Move) fails Obstacle {
 fn Mover.carry_out(edit self, move: Move) {
   proved require @is_allowed(move)
 
-  settle_time = @settings.settle_time
-  @crews[move.lead.vehicle].set_off(move.lead.post, @now, settle_time)
-  if move.backfill is some(leg) { @crews[leg.vehicle].set_off(leg.post, @now, settle_time) }
-  @latest_move = move
+  @latest_move.clear()
+  @send(move.lead)
+  if move.backfill is some(backfill) { @send(backfill) }
   proof coverage_follows(old self, self, move)
+}
+
+fn Mover.send(edit self, leg: Leg) {
+  proved require @has_vehicle(leg.vehicle), is_available(@crews[leg.vehicle].status)
+  proved require @town.has(leg.post), @latest_move.size < 2, not @was_just_sent(leg.vehicle)
+
+  before = @crews[leg.vehicle].set_off(leg.post, @now, @settings.settle_time)
+  @latest_move.push(SentCrew { leg, chance: :open(before) })
 }

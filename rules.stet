@@ -292,15 +292,13 @@ spec fn is_taken_from(status: Status, district: Int) -> Bool {
 }
 
 // Whether the crew has one more move on its record, and is settling afresh. That carries on the
-// spell that it was in, if any, and otherwise begins one with this move. Its earlier status and
-// spell are kept for taking the move back.
+// spell that it was in, if any, and otherwise begins one with this move.
 spec fn Mover.has_noted_move(self, before: Mover, vehicle: Int) -> Bool {
   was = before.crews.get(vehicle) else return false
   crew = @crews.get(vehicle) else return false
   from = crew.taken_from.last() else return false
   crew.taken_from == was.taken_from + [from]
     and is_taken_from(was.status, from)
-    and crew.before_move == BeforeMove { status: was.status, spell: was.spell }
     and (crew.spell is none) == (before.settings.settle_time == 0)
     and if crew.spell is some(spell) {
       spell.last_second == before.now + before.settings.settle_time
@@ -314,7 +312,7 @@ spec fn Mover.has_noted_move(self, before: Mover, vehicle: Int) -> Bool {
 
 // All that accepting a move does, whether or not the dispatcher insisted on it.
 spec fn Mover.has_carried_out(self, before: Mover, move: Move) -> Bool {
-  identical(self, Mover { ..before, crews: @crews, latest_move: move })
+  identical(self, Mover { ..before, crews: @crews, latest_move: @latest_move })
     and @crews.size == before.crews.size
     and (every vehicle, crew in before.crews {
       (move.shifts(vehicle) or @crews[vehicle] == crew)
@@ -326,6 +324,13 @@ spec fn Mover.has_carried_out(self, before: Mover, move: Move) -> Bool {
     and @has_noted_move(before, move.lead.vehicle)
     and (if move.backfill is some(leg) {
       @has_set_off(before, leg) and @has_noted_move(before, leg.vehicle)
+    })
+    // The move is now the latest, and each crew's earlier status and spell are kept for taking it
+    // back.
+    and @is_latest(move)
+    and (every sent in @latest_move {
+      before.crews.get(sent.leg.vehicle) is some(was)
+        and sent.chance == :open(BeforeMove { status: was.status, spell: was.spell })
     })
     // No district comes off the uncovered list, or goes on it, before anyone has driven anywhere.
     and (every district: Int {
@@ -363,36 +368,66 @@ spec fn resumes(status: Status, earlier: Status) -> Bool {
   }
 }
 
+spec fn Mover.is_latest(self, move: Move) -> Bool {
+  @latest_move.get(0)?.leg == move.lead and @latest_move.get(1)?.leg == move.backfill
+}
+
+// Whether the vehicle is one of the latest move's.
+spec fn Mover.was_just_sent(self, vehicle: Int) -> Bool {
+  any sent in @latest_move { sent.leg.vehicle == vehicle }
+}
+
+// Whether the record names at most two of the fleet's vehicles, each once. While one's chance is
+// open, it has to be driving to its post, with the move on its record and something to go back to.
+spec fn is_sound_record(latest_move: [SentCrew], crews: [Crew], town: Town) -> Bool {
+  latest_move.size <= 2
+    and (if latest_move.size == 2 { latest_move[0].leg.vehicle != latest_move[1].leg.vehicle })
+    and every sent in latest_move {
+      crews.get(sent.leg.vehicle) is some(crew)
+        and if sent.chance is :open(before) {
+          is_driving_to(crew.status, sent.leg.post)
+            and crew.taken_from.size > 0
+            and is_available(before.status)
+            and fits_map(before.status, town.demand.size)
+            and if before.spell is some(spell) { spell.first_move < crew.taken_from.size }
+        }
+    }
+}
+
+spec fn SentCrew.chance_after_spec(self, status: Status) -> Chance {
+  if status is :off_duty or @chance is :new_shift { return :new_shift }
+  if is_driving_to(status, @leg.post) { @chance } else { :too_late }
+}
+
 // Whether the crew has its earlier activity and spell again, and its last move is off its record.
-spec fn Mover.has_gone_back(self, before: Mover, vehicle: Int) -> Bool {
-  was = before.crews.get(vehicle) else return false
-  crew = @crews.get(vehicle) else return false
-  earlier = was.before_move else return false
+// Its district and its workload have to be as they were just before the move was taken back.
+spec fn SentCrew.has_gone_back(self, crews: [Crew], crews_before: [Crew]) -> Bool {
+  was = crews_before.get(@leg.vehicle) else return false
+  crew = crews.get(@leg.vehicle) else return false
+  :open(earlier) = @chance else return false
   from = was.taken_from.last() else return false
   resumes(crew.status, earlier.status)
     and crew.spell == earlier.spell
     and crew.taken_from + [from] == was.taken_from
+    and crew.workload == was.workload
+    and was.status is :driving(drive)
+    and is_in(crew.status, drive.district)
 }
 
-spec fn Mover.bar_to_going_back(self, vehicle: Int) -> CannotTakeBack? {
-  crew = @crews.get(vehicle) else return :unavailable(vehicle)
-  if not is_available(crew.status) { return :unavailable(vehicle) }
-  if crew.taken_from.is_empty() { :new_shift(vehicle) } else { none }
-}
-
-// Whether the crew has been on the drive that its latest move gave it ever since that move.
-spec fn Mover.is_on_its_way(self, vehicle: Int) -> Bool {
-  @crews.get(vehicle)?.before_move is not none
+spec fn Mover.has_available(self, vehicle: Int) -> Bool {
+  @crews.get(vehicle) is some(crew) and is_available(crew.status)
 }
 
 // Which reason is reported, if no move can be taken back.
-spec fn Mover.bar_to_taking_back(self) -> CannotTakeBack? {
-  move = @latest_move else return :nothing_to_take_back
-  lead = move.lead.vehicle
-  last = (move.backfill else move.lead).vehicle
-  if (@bar_to_going_back(lead) else @bar_to_going_back(last)) is some(reason) { return reason }
-  if not @is_on_its_way(lead) { return :too_late(lead) }
-  if not @is_on_its_way(last) { return :too_late(last) }
+spec fn Mover.why_not_take_back_spec(self) -> CannotTakeBack? {
+  lead = @latest_move.get(0) else return :nothing_to_take_back
+  last = @latest_move.get(1) else lead
+  if not @has_available(lead.leg.vehicle) { return :unavailable(lead.leg.vehicle) }
+  if lead.chance is :new_shift { return :new_shift(lead.leg.vehicle) }
+  if not @has_available(last.leg.vehicle) { return :unavailable(last.leg.vehicle) }
+  if last.chance is :new_shift { return :new_shift(last.leg.vehicle) }
+  if lead.chance is :too_late { return :too_late(lead.leg.vehicle) }
+  if last.chance is :too_late { return :too_late(last.leg.vehicle) }
   none
 }
 

@@ -51,8 +51,12 @@ pub type Mover {
   now: Seconds,
   // The last second of each refusal, which may be past the end of the clock's range.
   refused_until: Map<Refusal, Int> = Map(),
-  // The latest move that was accepted or insisted on, unless it has been taken back.
-  latest_move: Move? = none,
+  // The crews of the latest move that was accepted or insisted on, with its lead first. It's empty
+  // if there's no such move, or it has been taken back. A list keeps its memory when it's cleared,
+  // so taking back never touches the heap, as it would with a Box.
+  latest_move: List<SentCrew> = [],
+  // Nothing uses this. A mover's size is part of the C interface, and this keeps it at 288 bytes.
+  reserved: [u64; 4] = [0; 4],
 }
   claim every crew in @crews { crew.status.unknown_district(@town) is none }
   // So a workload can't overflow before the clock does.
@@ -60,28 +64,7 @@ pub type Mover {
   claim every crew in @crews {
     if crew.spell is some(spell) { spell.first_move <= crew.taken_from.size }
   }
-  claim every crew in @crews {
-    if crew.before_move is some(before) {
-      is_available(before.status)
-        and before.status.unknown_district(@town) is none
-        and crew.taken_from.size > 0
-        and if before.spell is some(spell) { spell.first_move < crew.taken_from.size }
-    }
-  }
-  claim if @latest_move is some(move) {
-    0 <= move.lead.vehicle < @crews.size
-      and if move.backfill is some(leg) {
-        0 <= leg.vehicle < @crews.size and leg.vehicle != move.lead.vehicle
-      }
-  }
-  // A crew keeps what it would go back to only while it's driving to the move's post.
-  claim if @latest_move is some(move) {
-    every vehicle, crew in @crews {
-      if move.shifts(vehicle) and crew.before_move is not none {
-        move.is_followed_by(vehicle, crew.status)
-      }
-    }
-  }
+  claim is_sound_record(@latest_move, @crews, @town)
   // Only the simulator's report changes what a busy crew is doing.
   claim every pub method except [report] {
     @crews.size == (old @crews).size and every vehicle, crew in old @crews {
@@ -124,7 +107,7 @@ export fn Mover.new(
       and result.settings == settings
       and result.now == now
       and result.refused_until.is_empty()
-      and result.latest_move is none
+      and result.latest_move.is_empty()
   }
 
   town = Town.new(demand, travel, posts)
@@ -175,7 +158,6 @@ export fn Mover.advance_to(edit self, now: Seconds) fails BadInput {
     @crews[vehicle].taken_from == crew.taken_from and @crews[vehicle].spell == crew.spell
   }
 
-  claim every vehicle, crew in old @crews { @crews[vehicle].before_move == crew.before_move }
   claim if succeeds {
     every vehicle, crew in old @crews {
       @crews[vehicle].workload == workload_after_spec(crew, now - old @now)
@@ -212,23 +194,25 @@ export fn Mover.report(edit self, vehicle: VehicleId, status: Status) fails BadI
   }
 
   // Only a report of the same drive keeps the chance to take a move back.
+  claim @latest_move.size == old @latest_move.size
   claim if succeeds {
-    @crews[vehicle].before_move
-      == if (old @crews)[vehicle].status is :driving(drive)
-          and is_driving_to(status, drive.destination) {
-            (old @crews)[vehicle].before_move
-          } else {
-            none
-          }
+    every at, sent in old @latest_move {
+      @latest_move[at].leg == sent.leg
+        and @latest_move[at].chance
+          == if sent.leg.vehicle == vehicle { sent.chance_after_spec(status) } else { sent.chance }
+    }
   }
 
   claim @crews.size == old @crews.size
   claim every other, crew in old @crews { other == vehicle or @crews[other] == crew }
-  claim identical(self, Mover { ..old self, crews: @crews })
+  claim identical(self, Mover { ..old self, crews: @crews, latest_move: @latest_move })
 
   @check_vehicle(vehicle)
   if status.unknown_district(@town) is some(district) { fail :unknown_district(district) }
   @crews[vehicle].report(status)
+  for edit sent in @latest_move {
+    if sent.leg.vehicle == vehicle { sent.chance = sent.chance_after(status) }
+  }
 }
 
 // Returns what a vehicle is doing, or none if there's no such vehicle.

@@ -40,11 +40,6 @@ pub fn Status.base(self, town: Town) -> DistrictId? {
   }
 }
 
-// Whether both are drives to the same destination, from any district.
-pub fn Status.is_same_drive(self, other: Status) -> Bool {
-  self is :driving(drive) and other is :driving(later) and later.destination == drive.destination
-}
-
 // Returns the status of an available vehicle that takes this one up again from the given district.
 // A meal or a drive can go on anywhere, but a crew has to drive back to where it was waiting.
 pub fn Status.resumed_from(self, district: DistrictId) -> Status {

@@ -13,21 +13,44 @@ pub type CannotTakeBack =
   // Since the move, the vehicle has been reported doing something other than driving to its post.
   | too_late(VehicleId)
 
+// One of the latest move's crews, and the drive that the move gave it.
+data SentCrew { leg: Leg, chance: Chance }
+
+// Whether a crew's part in a move can still be taken back.
+type Chance =
+  // It has been on the move's drive ever since, and this is what it would go back to.
+  | open(BeforeMove)
+  // It has been reported doing something else.
+  | too_late
+  // Its vehicle has been off duty, whatever else has been reported.
+  | new_shift
+
+// Returns what's left of the chance once this status has been reported for the crew.
+fn SentCrew.chance_after(self, status: Status) -> Chance {
+  claim result == @chance_after_spec(status)
+
+  match status {
+    :off_duty => :new_shift
+    :driving(drive) if drive.destination == @leg.post => @chance
+    else => if @chance is :new_shift { :new_shift } else { :too_late }
+  }
+}
+
 // Undoes the latest move that was accepted or insisted on, and a chain as a whole, so long as each
 // of its crews is still on the drive that the move gave it. Each resumes its meal or its earlier
 // drive from where it is now, or drives back to where it was waiting, unless it's there already.
 // Its move count and settling are as if the move had never been made, but its workload stays.
 export fn Mover.take_back(edit self) fails CannotTakeBack {
-  claim if (old self).bar_to_taking_back() is some(reason) { fails reason } else { succeeds }
-  claim if fails { identical(self, old self) } else { @latest_move is none }
+  claim if (old self).why_not_take_back_spec() is some(reason) { fails reason } else { succeeds }
+  claim if fails { identical(self, old self) } else { @latest_move.is_empty() }
   claim @crews.size == old @crews.size
   claim identical(self, Mover { ..old self, crews: @crews, latest_move: @latest_move })
   claim every vehicle, crew in old @crews {
-    if succeeds and old @latest_move is some(move) and move.shifts(vehicle) {
-      @has_gone_back(old self, vehicle) and @crews[vehicle].workload == crew.workload
-    } else {
-      @crews[vehicle] == crew
-    }
+    (old self).was_just_sent(vehicle) or @crews[vehicle] == crew
+  }
+
+  claim if succeeds {
+    every sent in old @latest_move { sent.has_gone_back(@crews, old @crews) }
   }
 
   // A crew on a call or a protected meal break is never moved.
@@ -36,9 +59,9 @@ export fn Mover.take_back(edit self) fails CannotTakeBack {
   }
 
   // All that's ever undone is a drive to the post that the move gave the crew.
-  claim if succeeds and old @latest_move is some(move) {
-    every vehicle, crew in old @crews {
-      @crews[vehicle] == crew or move.is_followed_by(vehicle, crew.status)
+  claim every vehicle, crew in old @crews {
+    @crews[vehicle] == crew or any sent in old @latest_move {
+      sent.leg.vehicle == vehicle and is_driving_to(crew.status, sent.leg.post)
     }
   }
 
@@ -53,29 +76,30 @@ export fn Mover.take_back(edit self) fails CannotTakeBack {
     @is_covered_now_spec(district) == (old self).is_covered_now_spec(district)
   }
 
-  move = @latest_move else fail :nothing_to_take_back
-  @check_same_crew_is_free(move.lead.vehicle)
-  @check_same_crew_is_free(move.donor())
-  @check_still_on_its_way(move.lead.vehicle)
-  @check_still_on_its_way(move.donor())
+  if @why_not_take_back() is some(reason) { fail reason }
+  for at, sent in @latest_move {
+    invariant every done in @latest_move[..at] { done.has_gone_back(@crews, old @crews) }
+    invariant every vehicle, crew in old @crews {
+      @latest_move[..at].any(done => done.leg.vehicle == vehicle) or @crews[vehicle] == crew
+    }
 
-  @crews[move.lead.vehicle].take_back_move()
-  if move.backfill is some(backfill) { @crews[backfill.vehicle].take_back_move() }
-  @latest_move = none
+    :open(before) = sent.chance else panic("nothing stands in the way")
+    @crews[sent.leg.vehicle].take_back_move(before)
+  }
+
+  @latest_move.clear()
 }
 
-fn Mover.check_same_crew_is_free(self, vehicle: VehicleId) fails CannotTakeBack {
-  proved require @has_vehicle(vehicle)
+fn Mover.why_not_take_back(self) -> CannotTakeBack? {
+  claim result == @why_not_take_back_spec()
 
-  crew = @crews[vehicle]
-  if crew.status.position() is none { fail :unavailable(vehicle) }
+  if @latest_move.is_empty() { return :nothing_to_take_back }
+  for sent in @latest_move {
+    vehicle = sent.leg.vehicle
+    if @crews[vehicle].status.position() is none { return :unavailable(vehicle) }
+    if sent.chance is :new_shift { return :new_shift(vehicle) }
+  }
 
-  // The move added to this count, and only going off duty can have cleared it.
-  if crew.move_count() == 0 { fail :new_shift(vehicle) }
-}
-
-fn Mover.check_still_on_its_way(self, vehicle: VehicleId) fails CannotTakeBack {
-  proved require @has_vehicle(vehicle)
-
-  if @crews[vehicle].before_move is none { fail :too_late(vehicle) }
+  late = try @latest_move.first_where(sent => sent.chance is :too_late)
+  :too_late(late.leg.vehicle)
 }

@@ -4,17 +4,7 @@ part of standby
 
 // Whether two movers differ only in what they keep for taking a move back.
 spec fn Mover.is_like(self, other: Mover) -> Bool {
-  identical(@town, other.town)
-    and @settings == other.settings
-    and @now == other.now
-    and identical(@refused_until, other.refused_until)
-    and @crews.size == other.crews.size
-    and every vehicle, crew in @crews {
-      crew.status == other.crews[vehicle].status
-        and crew.workload == other.crews[vehicle].workload
-        and crew.taken_from == other.crews[vehicle].taken_from
-        and crew.spell == other.crews[vehicle].spell
-    }
+  identical(self, Mover { ..other, latest_move: @latest_move })
 }
 
 proof fn judged_alike(a: Mover, b: Mover, move: Move) {

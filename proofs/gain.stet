@@ -102,7 +102,12 @@ proof fn coverage_follows(before: Mover, after: Mover, move: Move) {
 
 // Taking a far-off vehicle off duty changes nothing about a move that leaves it alone.
 proof fn absence_is_not_felt(mover: Mover, without: Mover, vehicle: VehicleId, move: Move) {
-  require identical(without, Mover { ..mover, crews: without.crews })
+  require identical(without, Mover {
+    ..mover,
+    crews: without.crews,
+    latest_move: without.latest_move,
+  })
+
   require without.crews.size == mover.crews.size, 0 <= vehicle < mover.crews.size
   require without.crews[vehicle].status is :off_duty
   require every other, crew in mover.crews { other == vehicle or without.crews[other] == crew }
