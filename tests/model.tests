@@ -94,7 +94,7 @@ fn Model.fleet_after(self, legs: [Leg]) -> List<Status> {
   fleet
 }
 
-pub fn Model.gain(self, legs: [Leg]) -> Int {
+fn Model.gain(self, legs: [Leg]) -> Int {
   before = @relied_on(@fleet)
   after = @relied_on(@fleet_after(legs))
   diverted = legs.map(leg => @fleet[leg.vehicle]).filter(status => @is_far_off(status))
@@ -195,15 +195,21 @@ pub fn Model.every_move(self) -> List<List<Leg>> {
   moves
 }
 
-pub fn Model.best_move(self) -> List<Leg>? {
-  @best_of(@every_move().filter(legs => @is_acceptable(legs)))
+pub fn Model.worthwhile_moves(self) -> List<List<Leg>> {
+  @every_move().filter(legs => @is_worthwhile(legs))
 }
 
-pub fn Model.held_back(self) -> HeldBack? {
-  if @best_move() is not none { return none }
-  stopped = @every_move().filter(legs => @is_worthwhile(legs) and not @is_acceptable(legs))
-  legs = try @best_of(stopped)
-  HeldBack { move: as_move(legs, @gain(legs)), obstacle: @limits_on(legs)[0] }
+// What the dispatcher is shown.
+pub data Advice { proposal: Move? = none, held_back: HeldBack? = none }
+
+pub fn Model.advice(self) -> Advice {
+  worthwhile = @worthwhile_moves()
+  if @best_of(worthwhile.filter(legs => @is_acceptable(legs))) is some(legs) {
+    return Advice { proposal: as_move(legs, @gain(legs)) }
+  }
+
+  legs = @best_of(worthwhile) else return Advice {}
+  Advice { held_back: HeldBack { move: as_move(legs, @gain(legs)), obstacle: @limits_on(legs)[0] } }
 }
 
 fn Model.best_of(self, moves: [List<Leg>]) -> List<Leg>? {
@@ -298,4 +304,8 @@ pub fn Model.take_back(edit self) {
 
 pub fn as_move(legs: [Leg], gain: Int) -> Move {
   Move { lead: legs[0], backfill: legs.get(1), gain }
+}
+
+pub fn legs_of(move: Move) -> List<Leg> {
+  if move.backfill is some(backfill) { [move.lead, backfill] } else { [move.lead] }
 }

@@ -17,7 +17,7 @@ pub fn random_travel(edit rng: random.Rng, size: Size) -> List<u32> {
     .map(time => if time >= 8 { no_route } else { time })
 }
 
-pub fn random_settings(edit rng: random.Rng) -> Settings {
+pub fn settings_without_limits(edit rng: random.Rng) -> Settings {
   Settings {
     response_time: u32(rng.below(4)),
     threshold: u32(rng.below(4)),
@@ -70,7 +70,7 @@ fn random_model(edit rng: random.Rng, size: Size, vehicles: Size, most_posts: Si
     workloads: List.filled(vehicles, 0),
     move_counts: List.filled(vehicles, 0),
     settling_for: List.filled(vehicles, 0),
-    settings: random_settings(edit rng),
+    settings: settings_without_limits(edit rng),
   }
 }
 
