@@ -19,6 +19,16 @@ static void expect(bool is_true, const char *what) {
 
 static double cpu_ms(void) { return 1000.0 * clock() / CLOCKS_PER_SEC; }
 
+// Gives the call's result, and raises `slowest` to the time that it took, if that's longer.
+#define TIMED(call, slowest)                \
+  ({                                        \
+    double start = cpu_ms();                \
+    __auto_type answer = (call);            \
+    double took = cpu_ms() - start;         \
+    if (took > (slowest)) (slowest) = took; \
+    answer;                                 \
+  })
+
 // Nobody reports any progress, so a vehicle stays in this district until it's called away.
 static int64_t position[VEHICLES];
 
@@ -73,10 +83,7 @@ static void check_uncovered(const standby_Mover *mover, int first_free) {
 // Takes every move proposed, and returns how many there were.
 static int accept_all(standby_Mover *mover, int first_free, double *slowest) {
   for (int moves = 0;; moves++) {
-    double start = cpu_ms();
-    standby_MoveOrNone move = standby_Mover_propose(mover);
-    double took = cpu_ms() - start;
-    if (took > *slowest) *slowest = took;
+    standby_MoveOrNone move = TIMED(standby_Mover_propose(mover), *slowest);
     if (!move.is_some) return moves;
     standby_LegOrNone backfill = move.value.backfill;
     expect(move.value.lead.vehicle >= first_free &&
@@ -151,10 +158,7 @@ static void overrule(uint32_t max_drive) {
   int moves = 0, insisted = 0;
   for (;; insisted++) {
     moves += accept_all(&mover, VEHICLES / 2, &slowest);
-    double start = cpu_ms();
-    standby_HeldBackOrNone held = standby_Mover_held_back(&mover);
-    double took = cpu_ms() - start;
-    if (took > slowest) slowest = took;
+    standby_HeldBackOrNone held = TIMED(standby_Mover_held_back(&mover), slowest);
     if (!held.is_some) break;
     standby_NothingOrObstacle result = standby_Mover_insist(&mover, &held.value.move);
     expect(result.kind == standby_NothingOrObstacle_ok, "a held-back move can be insisted on");
@@ -179,10 +183,7 @@ static void hesitate(void) {
   for (standby_MoveOrNone move; (move = standby_Mover_propose(&mover)).is_some; moves++) {
     expect(standby_Mover_accept(&mover, &move.value).kind == standby_NothingOrObstacle_ok,
            "a fresh proposal is accepted");
-    double start = cpu_ms();
-    standby_NothingOrCannotTakeBack result = standby_Mover_take_back(&mover);
-    double took = cpu_ms() - start;
-    if (took > slowest) slowest = took;
+    standby_NothingOrCannotTakeBack result = TIMED(standby_Mover_take_back(&mover), slowest);
     expect(result.kind == standby_NothingOrCannotTakeBack_ok, "the move is taken back");
 
     standby_MoveOrNone again = standby_Mover_propose(&mover);
