@@ -208,12 +208,15 @@ pub fn taking_back_leaves_no_trace(mover: Mover, move: Move, is_insisting: Bool)
   after
 }
 
+// What the simulator says of one vehicle, and when.
+pub data Report { at: Seconds, vehicle: VehicleId, status: Status }
+
 // Whatever is reported before a move is taken back, a crew's count, its settling and the posts that
 // it can't be sent back to are as if the move had never been made.
 pub fn taking_back_late_is_as_if_never_made(
   mover: Mover,
   move: Move,
-  reports: ((VehicleId, Status), (VehicleId, Status)),
+  reports: [Report],
   later: Seconds,
   leg: Leg,
 ) -> Bool {
@@ -221,22 +224,25 @@ pub fn taking_back_late_is_as_if_never_made(
 
   var made = copy mover, never_made = copy mover
   made.insist(move)
-  made.report(reports.0.0, reports.0.1)
+  for report in reports {
+    invariant made.now == never_made.now and made.is_latest(move)
+    invariant made.is_one_move_ahead_of(never_made, leg.vehicle)
+
+    made.advance_to(report.at)
+    made.report(report.vehicle, report.status)
+    never_made.advance_to(report.at)
+    never_made.report(report.vehicle, report.status)
+  }
+
   made.advance_to(later)
-  made.report(reports.1.0, reports.1.1)
+  never_made.advance_to(later)
   made.take_back()
 
-  never_made.report(reports.0.0, reports.0.1)
-  never_made.advance_to(later)
-  never_made.report(reports.1.0, reports.1.1)
   never_made.check_vehicle(leg.vehicle)
   made.move_count(leg.vehicle) == never_made.move_count(leg.vehicle)
     and made.settling_until(leg.vehicle) == never_made.settling_until(leg.vehicle)
     and made.is_sent_back(leg) == never_made.is_sent_back(leg)
 }
-
-// What the simulator says of one vehicle, and when.
-pub data Report { at: Seconds, vehicle: VehicleId, status: Status }
 
 // Taking back never undoes an arrival, a call, a break or another drive, however many reports have
 // come since. Nothing else ends the chance to take a move back.

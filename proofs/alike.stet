@@ -39,3 +39,20 @@ proof fn answered_alike(a: Mover, b: Mover) {
   if a.held_back() is some(held) { judged_alike(a, b, held.move) }
   if b.held_back() is some(held) { judged_alike(a, b, held.move) }
 }
+
+// Whether a crew's moves and spell differ from those in `other` only by the latest move, so long as
+// that can still be taken back.
+spec fn Mover.is_one_move_ahead_of(self, other: Mover, vehicle: Int) -> Bool {
+  if @crews.size != other.crews.size { return false }
+  crew = @crews.get(vehicle) else return true
+  unmoved = other.crews[vehicle]
+  (@was_just_sent(vehicle)
+      or (crew.taken_from == unmoved.taken_from and crew.spell == unmoved.spell))
+    and every sent in @latest_move {
+      if sent.leg.vehicle == vehicle and sent.chance is :open(before) {
+        crew.taken_from.last() is some(from)
+          and crew.taken_from == unmoved.taken_from + [from]
+          and before.spell == unmoved.spell
+      }
+    }
+}
