@@ -1,7 +1,33 @@
-// Rules about several calls in a row. Each function makes the real calls, and is proved for every
-// mover and argument. They're only here to be proved, so nothing calls them.
+// Rules about what follows from a call, or from several in a row. Each law makes the real calls,
+// and is proved for every mover and argument. They're only here to be proved, so nothing calls
+// them.
 
 part of standby
+
+// No proposal leaves the town worse off. Covered demand does rise by more than the threshold,
+// without any vehicle that's far off.
+pub proof fn proposals_raise_coverage(mover: Mover) {
+  claim if mover.propose() is some(move) {
+    mover.covered_demand_after(move) > mover.covered_demand() + mover.settings.threshold
+  }
+}
+
+// The demand that the vehicle would have brought into cover, and that's left out after the move.
+spec fn Mover.let_down_by(self, move: Move, status: Status) -> Int {
+  @districts_spec().sum(district => {
+    was_waiting = @reaches_in_the_end(status, district) and not @will_be_covered(district)
+    @demand_if(district, was_waiting and not @will_be_covered_after(move, district))
+  })
+}
+
+// No vehicle is diverted for free. The rise also makes up for the districts that were waiting for
+// it.
+pub proof fn diversions_are_paid_for(mover: Mover, vehicle: VehicleId) {
+  claim if mover.propose() is some(move) and move.shifts(vehicle) {
+    mover.covered_demand_after(move) - mover.let_down_by(move, mover.crews[vehicle].status)
+      > mover.covered_demand() + mover.settings.threshold
+  }
+}
 
 // Until a refusal's time is up, nothing that's proposed goes against it, whatever the settings
 // become.
