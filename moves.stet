@@ -62,7 +62,7 @@ fn Mover.carry_out(edit self, move: Move) {
 
 fn Mover.send(edit self, leg: Leg) {
   proved require @has_vehicle(leg.vehicle), is_available(@crews[leg.vehicle].status)
-  proved require @town.has(leg.post), @latest_move.size < 2, not @was_just_sent(leg.vehicle)
+  proved require @town.has(leg.post), @latest_move.size < 2, not @is_in_latest_move(leg.vehicle)
 
   before = @crews[leg.vehicle].set_off(leg.post, @now, @settings.settle_time)
   @latest_move.push(SentCrew { leg, chance: :open(before) })

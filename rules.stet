@@ -372,14 +372,13 @@ spec fn Mover.is_latest(self, move: Move) -> Bool {
   @latest_move.get(0)?.leg == move.lead and @latest_move.get(1)?.leg == move.backfill
 }
 
-// Whether the vehicle is one of the latest move's.
-spec fn Mover.was_just_sent(self, vehicle: Int) -> Bool {
+spec fn Mover.is_in_latest_move(self, vehicle: Int) -> Bool {
   any sent in @latest_move { sent.leg.vehicle == vehicle }
 }
 
-// Whether the record names at most two of the fleet's vehicles, each once. While one's chance is
-// open, it has to be driving to its post, with the move on its record and something to go back to.
-spec fn is_sound_record(latest_move: [SentCrew], crews: [Crew], town: Town) -> Bool {
+// Whether it names at most two of the fleet's vehicles, each once. While a crew's chance is open,
+// it has to be driving to its post, with the move on its record and something to go back to.
+spec fn is_valid_latest_move(latest_move: [SentCrew], crews: [Crew], town: Town) -> Bool {
   latest_move.size <= 2
     and (if latest_move.size == 2 { latest_move[0].leg.vehicle != latest_move[1].leg.vehicle })
     and every sent in latest_move {

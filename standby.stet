@@ -64,7 +64,7 @@ pub type Mover {
   claim every crew in @crews {
     if crew.spell is some(spell) { spell.first_move <= crew.taken_from.size }
   }
-  claim is_sound_record(@latest_move, @crews, @town)
+  claim is_valid_latest_move(@latest_move, @crews, @town)
   // Only the simulator's report changes what a busy crew is doing.
   claim every pub method except [report] {
     @crews.size == (old @crews).size and every vehicle, crew in old @crews {

@@ -46,7 +46,7 @@ export fn Mover.take_back(edit self) fails CannotTakeBack {
   claim @crews.size == old @crews.size
   claim identical(self, Mover { ..old self, crews: @crews, latest_move: @latest_move })
   claim every vehicle, crew in old @crews {
-    (old self).was_just_sent(vehicle) or @crews[vehicle] == crew
+    (old self).is_in_latest_move(vehicle) or @crews[vehicle] == crew
   }
 
   claim if succeeds {

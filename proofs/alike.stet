@@ -1,4 +1,4 @@
-// Why what's kept for taking a move back has no effect on any answer.
+// Why a mover whose move has been taken back answers like one that never made it.
 
 part of standby
 
@@ -46,7 +46,7 @@ spec fn Mover.is_one_move_ahead_of(self, other: Mover, vehicle: Int) -> Bool {
   if @crews.size != other.crews.size { return false }
   crew = @crews.get(vehicle) else return true
   unmoved = other.crews[vehicle]
-  (@was_just_sent(vehicle)
+  (@is_in_latest_move(vehicle)
       or (crew.taken_from == unmoved.taken_from and crew.spell == unmoved.spell))
     and every sent in @latest_move {
       if sent.leg.vehicle == vehicle and sent.chance is :open(before) {
