@@ -1,6 +1,6 @@
 # Notes
 
-README.md defines the terms.
+README.md defines the terms, and gives the main rules.
 
 ## What must always hold
 1. A crew on a call or a protected meal break is never moved, not even by accepting an old proposal,
@@ -58,7 +58,6 @@ README.md defines the terms.
   back. A crew that's tired and settling counts as both.
 - A chain is one move. Both thresholds apply to its two legs together, they're accepted together, and
   the brief gap while they drive isn't counted against it.
-- A vehicle that's driving to a post can be diverted. Moving a crew ends its unprotected break.
 - A far-off vehicle can be a chain's backfill. A chain that it leads fails with `not_a_move`, whatever
   else is in its way. Sending it to its own destination is `not_a_move` too.
 - Otherwise the obstacle that's reported is the lead's, then the backfill's, then legs that don't join

@@ -11,6 +11,12 @@ compile() {
 compile test_api
 tmp/hosts/test_api
 
+# README.md shows the example in full, and what it prints.
+compile example
+sed -n '/^```c$/,/^```$/{/^```/!p;}' README.md | diff - hosts/c/example.c
+tmp/hosts/example > tmp/hosts/example.txt
+sed -n '/^It prints:$/,/^[^ ]/s/^    //p' README.md | diff - tmp/hosts/example.txt
+
 compile demo
 tmp/hosts/demo > tmp/hosts/demo.txt
 cat tmp/hosts/demo.txt
