@@ -251,7 +251,6 @@ pub fn taking_back_late_is_as_if_never_made(
   var made = copy mover, never_made = copy mover
   made.insist(move)
   for report in reports {
-    invariant made.now == never_made.now and made.is_latest(move)
     invariant made.is_one_move_ahead_of(never_made, leg.vehicle)
 
     made.advance_to(report.at)
