@@ -66,7 +66,7 @@ test "a tie goes to the lowest vehicle and post, unless another drive is a secon
   expect mover.propose() == single(0, 3, 50)
 }
 
-test "a tie between chains goes to the lowest backfill, unless another's drive is a second shorter" {
+test "a tie between chains goes to the lowest backfill, unless another's drive is shorter" {
   var mover = square_with([0, 1000, 50, 0], [:idle(3), :idle(0), :idle(1)])
   mover.set_travel_time(0, 2, 800)
   mover.set_travel_time(3, 2, 800)
